@@ -1,0 +1,95 @@
+// The mark that a student needs on the final exam to reach a target.
+import json { Json }
+import ./category { Category, Work }
+import ./marks { Hundredths, OnTime, Percent, Points, PointsPossible }
+import ./weighting { running_grade }
+
+pub data Needed { points: Points, points_possible: PointsPossible }
+pub data OutOfReach { best_grade: Percent }
+
+pub type Outlook =
+  | no_final
+  | already_marked
+  | secured  // Even a zero reaches the target.
+  | needed(Needed)
+  | out_of_reach(OutOfReach)
+
+pub Outlook is Json { tag = :member("status") }
+
+// Positions in the list of categories, and in that category's work.
+pub data Place { category: Size, work: Size }
+
+pub spec fn is_in(place: Place, categories: [Category]) -> Bool {
+  place.category < categories.size and place.work < categories[place.category].work.size
+}
+
+pub fn find_final(categories: [Category]) -> Place? {
+  claim (result is none) == categories.all(each => each.work.all(work => not work.is_final))
+  claim if result is some(place) {
+    is_in(place, categories) and categories[place.category].work[place.work].is_final
+  }
+
+  for at, each in categories {
+    if each.work.find_where(work => work.is_final) is some(work) {
+      return Place { category: at, work }
+    }
+  }
+
+  none
+}
+
+fn with_score(categories: [Category], place: Place, hundredths: Int) -> List<Category> {
+  var trial = copy categories
+  edit work = trial[place.category].work[place.work]
+  work = Work { ..work, mark: :graded(OnTime { points: Hundredths.units(hundredths) }) }
+  trial
+}
+
+// The running grade if that work were handed in on time, and got this many hundredths of a point.
+pub fn grade_with(categories: [Category], place: Place, hundredths: Int) -> Percent {
+  running_grade(with_score(categories, place, hundredths)) else panic("that score counts")
+}
+
+// Other work that has no mark yet is left out, as it is from the running grade. This searches and
+// doesn't solve an equation, because the final's mark can change which score is dropped.
+pub fn outlook(categories: [Category], target: Percent) -> Outlook {
+  claim match find_final(categories) {
+    none => result is :no_final
+    some(place) => {
+      exam = categories[place.category].work[place.work]
+      match result {
+        :no_final => false
+        :already_marked => exam.mark is not none
+        :secured => exam.mark is none and grade_with(categories, place, 0) >= target
+        :needed(needed) => exam.mark is none
+          and 0 < needed.points <= exam.possible
+          and needed.points_possible == exam.possible
+          and grade_with(categories, place, needed.points.units) >= target
+          and grade_with(categories, place, needed.points.units - 1) < target
+        :out_of_reach(short) => exam.mark is none
+          and short.best_grade == grade_with(categories, place, exam.possible.units)
+          and short.best_grade < target
+      }
+    }
+  }
+
+  place = find_final(categories) else return :no_final
+  exam = categories[place.category].work[place.work]
+  if exam.mark is not none { return :already_marked }
+  if grade_with(categories, place, 0) >= target { return :secured }
+
+  best_grade = grade_with(categories, place, exam.possible.units)
+  if best_grade < target { return :out_of_reach(OutOfReach { best_grade }) }
+
+  var too_few = 0, enough = exam.possible.units
+  while enough - too_few > 1 {
+    invariant 0 <= too_few < enough <= exam.possible.units
+    invariant grade_with(categories, place, too_few) < target
+    invariant grade_with(categories, place, enough) >= target
+
+    middle = (too_few + enough) / 2
+    if grade_with(categories, place, middle) >= target { enough = middle } else { too_few = middle }
+  }
+
+  :needed(Needed { points: Hundredths.units(enough), points_possible: exam.possible })
+}

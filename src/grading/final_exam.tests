@@ -1,0 +1,39 @@
+import ./samples { as_final, dropping, keeping, marked, scored }
+
+fn needs(points: Points, points_possible: PointsPossible) -> Outlook {
+  :needed(Needed { points, points_possible })
+}
+
+fn course_with(exam: Work) -> List<Category> {
+  [keeping([scored(80, 100)], 60), keeping([as_final(exam)], 40)]
+}
+
+test "the mark needed is the least that reaches the target" {
+  course = course_with(marked(none, 200))
+  expect outlook(course, 85) == needs(185, 200)
+  expect outlook(course, 88) == needs(200, 200)
+  expect outlook(course, 48.01) == needs(0.05, 200)
+  expect outlook(course_with(marked(none, 7)), 85) == needs(6.48, 7)  // 6.475 exactly
+}
+
+test "a target may be secured already, or out of reach" {
+  course = course_with(marked(none, 200))
+  expect outlook(course, 48) == :secured
+  expect outlook(course, 88.01) == :out_of_reach(OutOfReach { best_grade: 88 })
+}
+
+test "nothing is needed if there's no final, or it has been marked" {
+  expect outlook([keeping([marked(none, 10)])], 50) == :no_final
+  expect outlook(course_with(scored(1, 200)), 85) == :already_marked
+  expect outlook(course_with(marked(:excused, 200)), 85) == :already_marked
+}
+
+test "the final's mark can change which score is dropped" {
+  exams = [dropping([scored(0, 10), scored(60, 100), as_final(marked(none, 100))])]
+  expect outlook(exams, 40) == needs(20, 100)  // (60 + 20) / 200, without the 0/10
+  expect outlook(exams, 90) == needs(99, 100)  // (0 + 99) / 110, without the 60/100
+}
+
+test "a student who has no marks needs the target itself" {
+  expect outlook([keeping([], 60), keeping([as_final(marked(none, 50))], 40)], 70) == needs(35, 50)
+}
