@@ -1,6 +1,7 @@
 // The mark that a student needs on the final exam to reach a target.
 import json { Json }
 import ./category { Category, Work }
+import ./fairness
 import ./marks { Hundredths, OnTime, Percent, Points, PointsPossible }
 import ./weighting { running_grade }
 
@@ -19,8 +20,13 @@ pub Outlook is Json { tag = :member("status") }
 // Positions in the list of categories, and in that category's work.
 pub data Place { category: Size, work: Size }
 
-pub spec fn is_in(place: Place, categories: [Category]) -> Bool {
+spec fn is_in(place: Place, categories: [Category]) -> Bool {
   place.category < categories.size and place.work < categories[place.category].work.size
+}
+
+spec fn can_score(categories: [Category], place: Place, hundredths: Int) -> Bool {
+  is_in(place, categories)
+    and 0 <= hundredths <= categories[place.category].work[place.work].possible.units
 }
 
 pub fn find_final(categories: [Category]) -> Place? {
@@ -39,6 +45,19 @@ pub fn find_final(categories: [Category]) -> Place? {
 }
 
 fn with_score(categories: [Category], place: Place, hundredths: Int) -> List<Category> {
+  proved require can_score(categories, place, hundredths)
+
+  // That work has that score, and nothing else has changed.
+  spec before = categories[place.category]
+  spec after = result[place.category]
+  claim result.size == categories.size
+  claim every at in 0..categories.size { at == place.category or result[at] == categories[at] }
+  claim after == Category { ..before, work: after.work } and after.work.size == before.work.size
+  claim every at in 0..before.work.size { at == place.work or after.work[at] == before.work[at] }
+  claim after.work[place.work].mark is some(:graded(work)) and work.points.units == hundredths
+  claim Work { ..after.work[place.work], mark: none }
+    == Work { ..before.work[place.work], mark: none }
+
   var trial = copy categories
   edit work = trial[place.category].work[place.work]
   work = Work { ..work, mark: :graded(OnTime { points: Hundredths.units(hundredths) }) }
@@ -47,7 +66,20 @@ fn with_score(categories: [Category], place: Place, hundredths: Int) -> List<Cat
 
 // The running grade if that work were handed in on time, and got this many hundredths of a point.
 pub fn grade_with(categories: [Category], place: Place, hundredths: Int) -> Percent {
+  proved require can_score(categories, place, hundredths)
+
   running_grade(with_score(categories, place, hundredths)) else panic("that score counts")
+}
+
+// So if a hundredth of a point less than the mark needed falls short, every lower mark does.
+pub proof fn more_points_never_hurt(categories: [Category], place: Place, fewer: Int, more: Int) {
+  require can_score(categories, place, fewer), can_score(categories, place, more), fewer <= more
+  claim grade_with(categories, place, fewer) <= grade_with(categories, place, more)
+
+  fairness.grade_never_falls(
+    with_score(categories, place, fewer),
+    with_score(categories, place, more),
+  )
 }
 
 // Other work that has no mark yet is left out, as it is from the running grade. This searches and
