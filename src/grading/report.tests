@@ -1,0 +1,48 @@
+import json
+import ./marks { Late, OnTime }
+
+fn task(id: Int, is_released: Bool, is_final: Bool = false) -> Assignment {
+  Assignment { id, title: "Task {id}", points_possible: 10, is_final, is_released }
+}
+
+fn one_category(assignments: List<Assignment>) -> List<Policy> {
+  [
+    Policy {
+      id: 1,
+      name: "All",
+      weight: 100,
+      drops_one: true,
+      late_penalty_per_day: 10,
+      assignments,
+    },
+  ]
+}
+
+fn graded(points: Points) -> Mark { :graded(OnTime { points }) }
+
+test "a report shows each score, what it earned and whether it was dropped" {
+  entered = Map.of_pairs([(1, Mark.missing), (2, :late(Late { points: 9, days_late: 2 }))])
+  shown = report(one_category([task(1, true), task(2, true)]), entered, :released, 60)
+  expect json.encode(shown)
+    == concat([
+      `{"scores":"released","grade":70.00,"target":60.00,"final_exam":{"status":"no_final"},`,
+      `"categories":[{"category_id":1,"name":"All","weight":100.00,"earned":7.00,"possible":10.00,`,
+      `"percent":70.00,"work":[{"assignment_id":1,"title":"Task 1","points_possible":10.00,`,
+      `"score":{"status":"missing"},"earned":0.00,"is_dropped":true},`,
+      `{"assignment_id":2,"title":"Task 2","points_possible":10.00,`,
+      `"score":{"status":"late","points":9.00,"days_late":2},"earned":7.00,"is_dropped":false}]}]}`,
+    ]).utf8_lossy()
+}
+
+test "an unreleased score doesn't take the drop, or show that the final has been marked" {
+  syllabus = one_category([task(1, true), task(2, true), task(3, false), task(4, false, true)])
+  entered = Map.of_pairs([(1, graded(6)), (2, graded(8)), (3, graded(0)), (4, graded(7))])
+
+  students = report(syllabus, entered, :released, 90)
+  expect students.grade?.text() == "80.00" and students.categories[0].work[0].is_dropped
+  expect students.final_exam is :needed(needed) and needed.points == 10
+
+  teachers = report(syllabus, entered, :all, 90)
+  expect teachers.grade?.text() == "70.00" and teachers.categories[0].work[2].is_dropped
+  expect teachers.final_exam == :already_marked
+}
