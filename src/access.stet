@@ -6,7 +6,9 @@ import keys
 import sql { Row }
 import server/auth
 import server/http { MaybeStaff, SignedIn, Staff }
+import server/row_ids
 import server/tables
+import server/verbs
 
 // ## Callers
 
@@ -15,6 +17,10 @@ import server/tables
 pub type Role = member | teacher | admin
 pub Role is Json
 pub Role is Row
+
+// A teacher or an admin, whether or not they have a course.
+pub type AnyTeacher = verbs.HasRole<Text, 1>
+expect Int(Role.teacher) == 1
 
 // The first migration adds this account.
 const admin_id: Str = "1"
@@ -37,15 +43,39 @@ pub fn sign_in(request: http.SignInRequest, admin_token: keys.Key) -> auth.SignI
   })
 }
 
-// ## Tables
-
-pub type Accounts {}
-
-Accounts is tables.OfMember {
-  name = "account"
-  member_column = "id"
+pub fn account_id(caller: SignedIn<Text>) -> Int {
+  caller.id.to_int() else panic("sign_in gives each caller their account's id")
 }
 
-pub fn accounts_for_admin(admin: Staff<Text>) -> sql.Writable<Accounts, sql.Everyone> {
-  Accounts.whole().for_staff(admin)
+// ## Accounts and departments
+// Several parties see each table's rows, so these functions are the rules for who reaches which.
+
+pub type Accounts {}
+Accounts is tables.Shared { name = "account" }
+
+pub type Departments {}
+Departments is tables.Shared { name = "department" }
+
+// This allows an `Id<Departments>`. A change that replies with a row's text needs one, so that the
+// reply isn't repeated after the row has been deleted.
+pub Departments is row_ids.Table {
+  Key = Int
+  fn column() -> row_ids.Column { Departments.whole().ids_in("id") }
+}
+
+pub fn accounts_for_admin(_: Staff<Text>) -> sql.Writable<Accounts, sql.Everyone> {
+  Accounts.rows()
+}
+
+// Teachers look people up in order to enroll them.
+pub fn accounts_for_teacher(_: AnyTeacher) -> sql.Rows<Accounts> { Accounts.rows().read_only() }
+
+pub fn own_account(caller: SignedIn<Text>) -> sql.Rows<Accounts> {
+  Accounts.rows().where("id = {account_id(caller)}").read_only()
+}
+
+pub fn departments() -> sql.Rows<Departments> { Departments.rows().read_only() }
+
+pub fn departments_for_admin(_: Staff<Text>) -> sql.Writable<Departments, sql.Everyone> {
+  Departments.rows()
 }

@@ -23,5 +23,15 @@ pub Migrations is db.Schema {
         insert into account (name, role) values ('admin', 'admin')
         """,
     ),
+    db.step(
+      "create_department",
+      """
+        create table department (
+          id bigserial primary key,
+          name text not null unique,
+          head_id bigint references account);
+        create index department_by_head on department (head_id)
+        """,
+    ),
   ]
 }

@@ -19,3 +19,28 @@ test "only the admin hands out tokens, and a new token ends the last one" {
     expect tess.client.post(path, "").status() == 401
   })
 }
+
+test "a member sees only their own account, and a teacher can look people up" {
+  with_server(() => {
+    (tess, sam) = (add_person("tess", "teacher"), add_person("sam"))
+    expect sam.client.get("/me").body == `{"id":3,"name":"sam","role":"member"}`
+    expect sam.client.get("/accounts").status() == 403
+    expect tess.client.get("/accounts").text_at("items.2.name") == "sam"
+  })
+}
+
+test "only the admin sets up a department and names its head" {
+  with_server(() => {
+    hana = add_person("hana", "teacher")
+    expect hana.client.post("/departments", `{"name":"Math"}`).status() == 403
+    expect admin().post("/departments", `{"name":"Math"}`).json_at("head_id") == "null"
+    expect admin().post("/departments", `{"name":"Math"}`).status() == 409
+
+    expect hana.client.patch("/departments/1", `{"head_id":2}`).status() == 403
+    expect admin().patch("/departments/1", `{"head_id":99}`).status() == 400
+    expect admin().patch("/departments/1", `{"head_id":2}`).status() == 200
+    expect hana.client.get("/departments").json_at("items.0")
+      == `{"id":1,"name":"Math","head_id":2}`
+    expect admin().patch("/departments/1", `{"head_id":null}`).json_at("head_id") == "null"
+  })
+}
