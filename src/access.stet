@@ -1,14 +1,18 @@
 // Who is calling, and which rows they may reach. A statement takes each table from one of these
 // functions, so a handler can't forget the rule.
 
+import error
 import json { Json }
 import keys
 import sql { Row }
 import server/auth
+import server/db { Tx }
 import server/http { MaybeStaff, SignedIn, Staff }
+import server/row
 import server/row_ids
 import server/tables
 import server/verbs
+import ./grading/marks { Percent }
 
 // ## Callers
 
@@ -78,4 +82,117 @@ pub fn departments() -> sql.Rows<Departments> { Departments.rows().read_only() }
 
 pub fn departments_for_admin(_: Staff<Text>) -> sql.Writable<Departments, sql.Everyone> {
   Departments.rows()
+}
+
+// ## Courses
+
+pub type Courses {}
+
+Courses is tables.Shared {
+  name = "course"
+  fixed = ["department_id", "teacher_id"]
+}
+
+pub Courses is row_ids.Table {
+  Key = Int
+  fn column() -> row_ids.Column { Courses.whole().ids_in("id") }
+}
+
+// The courses that the caller has any part in.
+pub fn courses_of(caller: SignedIn<Text>) -> sql.Rows<Courses> {
+  me = account_id(caller)
+  Courses.rows()
+    .where_any([
+      "teacher_id = {me}",
+      "department_id in (select department.id from {departments()} where department.head_id = {me})",
+    ])
+    .read_only()
+}
+
+// One person may have several parts in a course.
+data Parts is Row { teaches: Bool, heads: Bool }
+
+// Someone who has a part in the path's course. Anyone else gets 404, as if it didn't exist.
+pub check Participant { course_id: Int, account_id: Int, parts: Parts }
+
+data InCourse { course: Int }
+
+fn admit_to(course_id: Int, caller: SignedIn<Text>, edit tx: Tx) -> Participant {
+  me = account_id(caller)
+  parts = error.found(tx.one<Parts>("""
+    select teacher_id = {me} as teaches,
+      exists (select 1 from {departments()}
+        where department.id = course.department_id and department.head_id = {me}) as heads
+    from {courses_of(caller)} where course.id = {course_id}
+    """))
+
+  Participant { course_id, account_id: me, parts }
+}
+
+pub Participant is verbs.Caller<Text> {
+  checks = ["in the course"]
+  fn admit(take by: SignedIn<Text>, given: InCourse, edit tx: Tx) -> Participant {
+    admit_to(given.course, by, edit tx)
+  }
+}
+
+pub fn Participant.course(self) -> sql.Rows<Courses> {
+  Courses.rows().where("id = {@course_id}").read_only()
+}
+
+// The teacher of the path's course.
+pub check Teacher { pub readonly participant: Participant }
+
+pub Teacher is verbs.Caller<Text> {
+  checks = ["in the course", "teaches it"]
+  fn admit(take by: SignedIn<Text>, given: InCourse, edit tx: Tx) -> Teacher {
+    participant = admit_to(given.course, by, edit tx)
+    if not participant.parts.teaches { fail error.forbidden() }
+    Teacher { participant }
+  }
+}
+
+pub fn Teacher.course_id(self) -> Int { @participant.course_id }
+
+pub fn Teacher.course(self) -> sql.Writable<Courses, sql.Everyone> {
+  Courses.rows().restrict_to("id = {@course_id()}")
+}
+
+// Whoever creates a course teaches it.
+pub fn create_course(
+  teacher: AnyTeacher,
+  edit tx: Tx,
+  department_id: Int,
+  title: Str,
+  target_grade: Percent,
+) -> Teacher {
+  course_id = row.required(tx.execute_one<Int>("""
+    insert into {Courses.rows()} (department_id, teacher_id, title, target_grade)
+    values ({department_id}, {account_id(teacher.caller)}, {title}, {target_grade}) returning id
+    """))
+
+  Teacher { participant: admit_to(course_id, teacher.caller, edit tx) }
+}
+
+// ## A course's syllabus
+// Everyone in the course may read it, and only the teacher may change it.
+
+pub type Categories {}
+
+Categories is tables.Shared {
+  name = "category"
+  fixed = ["course_id"]
+}
+
+pub Categories is row_ids.Table {
+  Key = Int
+  fn column() -> row_ids.Column { Categories.whole().ids_in("id") }
+}
+
+pub fn Participant.categories(self) -> sql.Rows<Categories> {
+  Categories.rows().where("course_id = {@course_id}").read_only()
+}
+
+pub fn Teacher.categories(self) -> sql.Writable<Categories, sql.Everyone> {
+  Categories.rows().restrict_to("course_id = {@course_id()}")
 }

@@ -1,5 +1,6 @@
 // The tables.
 import server/db
+import server/db_rules
 import server/idempotency_sql
 
 pub type Migrations {}
@@ -32,6 +33,33 @@ pub Migrations is db.Schema {
           head_id bigint references account);
         create index department_by_head on department (head_id)
         """,
+    ),
+    db.step(
+      "create_course",
+      """
+        create table course (
+          id bigserial primary key,
+          department_id bigint not null references department,
+          teacher_id bigint not null references account,
+          title text not null,
+          target_grade numeric(5, 2) not null check (target_grade between 0 and 100));
+        create index course_by_department on course (department_id, id);
+        create index course_by_teacher on course (teacher_id, id);
+        create table category (
+          id bigserial primary key,
+          course_id bigint not null references course,
+          name text not null,
+          weight numeric(5, 2) not null check (weight > 0 and weight <= 100),
+          drops_one boolean not null,
+          late_penalty_per_day numeric(5, 2) not null
+            check (late_penalty_per_day between 0 and 100),
+          unique (course_id, id))
+        """,
+    ),
+    db_rules.always(
+      "weights_add_up",
+      "course",
+      "100 = (select sum(weight) from category where course_id = course.id)",
     ),
   ]
 }

@@ -10,12 +10,16 @@ import server/db { Db, Tx }
 import server/http
 import ./access { Role }
 import ./accounts
+import ./categories
+import ./courses
 import ./database
 import ./departments
 
 fn add_routes(edit router: http.Router<Text>) {
   accounts.add_routes(edit router)
   departments.add_routes(edit router)
+  courses.add_routes(edit router)
+  categories.add_routes(edit router)
   router.health("/healthz", () => true)
 }
 

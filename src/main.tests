@@ -1,13 +1,9 @@
 // These tests run the real server beside an empty database, on a simulated network and clock.
-import keys { FakeKeys }
 import server/scenarios { anonymous }
-import ./school { add_person, admin, admin_token, with_server }
+import ./school { add_person, admin, with_server }
 
 with scenarios
-
-// The test database accepts any client, so its password is empty.
-with Keys, KeyChecks =
-  FakeKeys.with_keys([("DATABASE_URL", "".bytes), ("ADMIN_TOKEN", admin_token.bytes)])
+with Keys, KeyChecks = school.test_keys()
 
 test "only the admin hands out tokens, and a new token ends the last one" {
   with_server(() => {

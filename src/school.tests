@@ -1,12 +1,19 @@
 // Helpers for the scenes, which run the real server beside an empty database.
 import json
+import keys { FakeKeys }
+import sql
 import server/db { Schema }
 import server/scenarios { TestClient, as_user }
 import server/test_db
 import ./database
 import ./main
 
-pub const admin_token: Str = "the admin's token for tests"
+const admin_token: Str = "the admin's token for tests"
+
+// The test database accepts any client, so its password is empty.
+pub fn test_keys() -> FakeKeys {
+  FakeKeys.with_keys([("DATABASE_URL", "".bytes), ("ADMIN_TOKEN", admin_token.bytes)])
+}
 
 pub fn with_server(scene: fn()) { test_db.run(main.main, database.Migrations.steps, scene) }
 
@@ -23,4 +30,42 @@ pub fn add_person(name: Str, role: Str = "member") -> Person {
   id = admin().post("/accounts", body).int_at("id")
   token = admin().post("/accounts/{id}/token", "").text_at("token")
   Person { id, client: with_token(name, token) }
+}
+
+// Hana heads the department, and Tess teaches the course at `path`.
+pub data Course { path: Text, hana: Person, tess: Person, homework: Int, quizzes: Int, exams: Int }
+
+const scheme: Str = `
+  [{"name":"Homework","weight":30,"drops_one":true,"late_penalty_per_day":10},
+   {"name":"Quizzes","weight":20},
+   {"name":"Exams","weight":50}]
+  `
+
+pub fn course_body(department_id: Int, title: Str, categories: Str = scheme) -> Text {
+  "\{\"department_id\":{department_id},\"title\":{json.quote(title)},\"categories\":{categories}}"
+}
+
+pub fn open_course(name: Str = "Algebra") -> Course {
+  (hana, tess) = (add_person("{name} Hana"), add_person("{name} Tess", "teacher"))
+  department = json.object().put("name", "{name} department").put("head_id", hana.id).finish()
+  department_id = admin().post("/departments", department).int_at("id")
+  path = "/courses/{tess.client.post("/courses", course_body(department_id, name)).int_at("id")}"
+  listed = tess.client.get("{path}/categories")
+  Course {
+    path,
+    hana,
+    tess,
+    homework: listed.int_at("categories.0.id"),
+    quizzes: listed.int_at("categories.1.id"),
+    exams: listed.int_at("categories.2.id"),
+  }
+}
+
+// Sends a statement straight to the scene's database, as no route would.
+pub fn database_refuses(statement: sql.Statement) -> Bool {
+  with db.Pool = db.new_pool(), db.Db = test_db.of_scene() {
+    db.transaction(tx => tx.execute(statement)) catch _ { return true }
+  }
+
+  false
 }

@@ -1,0 +1,61 @@
+import keys
+import server/scenarios
+import ./school { open_course, add_person, course_body, database_refuses, with_server }
+
+with scenarios
+with Keys, keys.KeyChecks = school.test_keys()
+
+test "a course is seen by its teacher and its head, and changed only by its teacher" {
+  with_server(() => {
+    (course, other) = (open_course(), open_course("Biology"))
+    expect course.hana.client.post("/courses", course_body(1, "Mine")).status() == 403
+    expect course.tess.client.post("/courses", course_body(99, "Lost")).status() == 400
+
+    expect course.hana.client.get("/courses").int_at("items.size") == 1
+    expect other.tess.client.get(course.path).status() == 404
+    expect other.hana.client.get(course.path).status() == 404
+
+    change = `{"target_grade":72.5}`
+    expect course.hana.client.patch(course.path, change).status() == 403
+    expect course.tess.client.patch(course.path, change).status() == 200
+    expect course.hana.client.get(course.path).body
+      == `{"id":1,"department_id":1,"teacher_id":3,"title":"Algebra","target_grade":72.50}`
+  })
+}
+
+test "a course's weights always add up to 100" {
+  with_server(() => {
+    course = open_course()
+    for categories in [
+      `[]`,
+      `[{"name":"A","weight":99.99}]`,
+      `[{"name":"A","weight":100},{"name":"B","weight":0}]`,
+      `[{"name":"A","weight":50},{"name":"A","weight":50}]`,
+      `[{"id":1,"name":"A","weight":50},{"id":1,"name":"B","weight":50}]`,
+    ] {
+      expect course.tess.client.post("/courses", course_body(1, "Odd", categories)).status() == 400
+      body = "\{\"categories\":{categories}}"
+      expect course.tess.client.put("{course.path}/categories", body).status() == 400
+    }
+
+    expect course.tess.client.get("/courses").int_at("items.size") == 1
+    expect database_refuses("update category set weight = 31 where id = 1")
+    expect not database_refuses("update category set weight = 30 where id = 1")
+  })
+}
+
+test "categories are changed, added and removed together" {
+  with_server(() => {
+    (course, _) = (open_course(), open_course("Biology"))
+    path = "{course.path}/categories"
+    body = `{"categories":[{"id":3,"name":"Tests","weight":75},{"name":"Labs","weight":25}]}`
+    listed = course.tess.client.put(path, body)
+    expect listed.int_at("categories.size") == 2 and listed.text_at("categories.1.name") == "Labs"
+    expect listed.json_at("categories.0")
+      == `{"id":3,"name":"Tests","weight":75.00,"drops_one":false,"late_penalty_per_day":0.00}`
+
+    // That id is one of the other course's.
+    expect course.tess.client.put(path, body.replace(`"id":3`, `"id":4`)).status() == 404
+    expect course.tess.client.get(path).body == listed.body
+  })
+}
