@@ -104,13 +104,14 @@ pub fn courses_of(caller: SignedIn<Text>) -> sql.Rows<Courses> {
   Courses.rows()
     .where_any([
       "teacher_id = {me}",
+      "id in (select assistant.course_id from {posts_of(me)})",
       "department_id in (select department.id from {departments()} where department.head_id = {me})",
     ])
     .read_only()
 }
 
 // One person may have several parts in a course.
-data Parts is Row { teaches: Bool, heads: Bool }
+data Parts is Row { teaches: Bool, assists: Bool, heads: Bool }
 
 // Someone who has a part in the path's course. Anyone else gets 404, as if it didn't exist.
 pub check Participant { course_id: Int, account_id: Int, parts: Parts }
@@ -121,6 +122,7 @@ fn admit_to(course_id: Int, caller: SignedIn<Text>, edit tx: Tx) -> Participant 
   me = account_id(caller)
   parts = error.found(tx.one<Parts>("""
     select teacher_id = {me} as teaches,
+      exists (select 1 from {posts_of(me)} where assistant.course_id = course.id) as assists,
       exists (select 1 from {departments()}
         where department.id = course.department_id and department.head_id = {me}) as heads
     from {courses_of(caller)} where course.id = {course_id}
@@ -195,4 +197,43 @@ pub fn Participant.categories(self) -> sql.Rows<Categories> {
 
 pub fn Teacher.categories(self) -> sql.Writable<Categories, sql.Everyone> {
   Categories.rows().restrict_to("course_id = {@course_id()}")
+}
+
+// ## Sections and their people
+
+pub type Sections {}
+
+Sections is tables.Shared {
+  name = "section"
+  fixed = ["course_id"]
+}
+
+pub Sections is row_ids.Table {
+  Key = Int
+  fn column() -> row_ids.Column { Sections.whole().ids_in("id") }
+}
+
+pub type Assistants {}
+Assistants is tables.Shared { name = "assistant" }
+
+pub fn Teacher.accounts(self) -> sql.Rows<Accounts> { Accounts.rows().read_only() }
+
+pub fn Participant.sections(self) -> sql.Rows<Sections> {
+  Sections.rows().where("course_id = {@course_id}").read_only()
+}
+
+pub fn Teacher.sections(self) -> sql.Writable<Sections, sql.Everyone> {
+  Sections.rows().restrict_to("course_id = {@course_id()}")
+}
+
+pub fn Participant.assistants(self) -> sql.Rows<Assistants> {
+  Assistants.rows().where("course_id = {@course_id}").read_only()
+}
+
+pub fn Teacher.assistants(self) -> sql.Writable<Assistants, sql.Everyone> {
+  Assistants.rows().restrict_to("course_id = {@course_id()}")
+}
+
+fn posts_of(account_id: Int) -> sql.Rows<Assistants> {
+  Assistants.rows().where("account_id = {account_id}").read_only()
 }

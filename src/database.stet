@@ -61,5 +61,30 @@ pub Migrations is db.Schema {
       "course",
       "100 = (select sum(weight) from category where course_id = course.id)",
     ),
+    db.step(
+      "create_section",
+      """
+        create table section (
+          id bigserial primary key,
+          course_id bigint not null references course,
+          name text not null,
+          unique (course_id, name),
+          unique (course_id, id));
+        create table assistant (
+          course_id bigint not null,
+          section_id bigint not null,
+          account_id bigint not null references account,
+          primary key (section_id, account_id),
+          foreign key (course_id, section_id) references section (course_id, id));
+        create index assistant_by_account on assistant (account_id, course_id);
+        create index assistant_by_course on assistant (course_id, account_id)
+        """,
+    ),
+    db_rules.always(
+      "section_quota",
+      "course",
+      "500 >= (select count(*) from section where course_id = course.id)",
+      message: "A course may have 500 sections at most.",
+    ),
   ]
 }

@@ -14,12 +14,14 @@ import ./categories
 import ./courses
 import ./database
 import ./departments
+import ./sections
 
 fn add_routes(edit router: http.Router<Text>) {
   accounts.add_routes(edit router)
   departments.add_routes(edit router)
   courses.add_routes(edit router)
   categories.add_routes(edit router)
+  sections.add_routes(edit router)
   router.health("/healthz", () => true)
 }
 

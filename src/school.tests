@@ -69,3 +69,12 @@ pub fn database_refuses(statement: sql.Statement) -> Bool {
 
   false
 }
+
+pub data Section { id: Int, assistant: Person }
+
+pub fn Course.open_section(self, name: Str) -> Section {
+  id = @tess.client.post("{@path}/sections", json.object().put("name", name).finish()).int_at("id")
+  assistant = add_person("{name} assistant")
+  expect @tess.client.put("{@path}/sections/{id}/assistants/{assistant.id}", "").status() == 204
+  Section { id, assistant }
+}
