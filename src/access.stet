@@ -105,13 +105,15 @@ pub fn courses_of(caller: SignedIn<Text>) -> sql.Rows<Courses> {
     .where_any([
       "teacher_id = {me}",
       "id in (select assistant.course_id from {posts_of(me)})",
+      "id in (select enrollment.course_id from {enrollments_of(me)})",
       "department_id in (select department.id from {departments()} where department.head_id = {me})",
     ])
     .read_only()
 }
 
-// One person may have several parts in a course.
-data Parts is Row { teaches: Bool, assists: Bool, heads: Bool }
+// One person may have several parts in a course, though the database doesn't let a student teach or
+// assist in it.
+data Parts is Row { teaches: Bool, assists: Bool, studies: Bool, heads: Bool }
 
 // Someone who has a part in the path's course. Anyone else gets 404, as if it didn't exist.
 pub check Participant { course_id: Int, account_id: Int, parts: Parts }
@@ -123,6 +125,7 @@ fn admit_to(course_id: Int, caller: SignedIn<Text>, edit tx: Tx) -> Participant 
   parts = error.found(tx.one<Parts>("""
     select teacher_id = {me} as teaches,
       exists (select 1 from {posts_of(me)} where assistant.course_id = course.id) as assists,
+      exists (select 1 from {enrollments_of(me)} where enrollment.course_id = course.id) as studies,
       exists (select 1 from {departments()}
         where department.id = course.department_id and department.head_id = {me}) as heads
     from {courses_of(caller)} where course.id = {course_id}
@@ -236,4 +239,29 @@ pub fn Teacher.assistants(self) -> sql.Writable<Assistants, sql.Everyone> {
 
 fn posts_of(account_id: Int) -> sql.Rows<Assistants> {
   Assistants.rows().where("account_id = {account_id}").read_only()
+}
+
+pub type Enrollments {}
+Enrollments is tables.Shared { name = "enrollment" }
+
+fn enrollments_of(account_id: Int) -> sql.Rows<Enrollments> {
+  Enrollments.rows().where("student_id = {account_id}").read_only()
+}
+
+// A student reaches their own, an assistant those in their sections, and the teacher everyone's.
+// Heading the department doesn't reach any one student.
+pub fn Participant.enrollments(self) -> sql.Rows<Enrollments> {
+  all = Enrollments.rows().where("course_id = {@course_id}").read_only()
+  if @parts.studies { return all.where("student_id = {@account_id}") }
+  if @parts.teaches { return all }
+  if not @parts.assists { fail error.forbidden() }
+  all.where("section_id in (select assistant.section_id from {posts_of(@account_id)})")
+}
+
+pub fn Participant.students(self) -> sql.Rows<Accounts> {
+  Accounts.rows().where("id in (select enrollment.student_id from {@enrollments()})").read_only()
+}
+
+pub fn Teacher.enrollments(self) -> sql.Writable<Enrollments, sql.Everyone> {
+  Enrollments.rows().restrict_to("course_id = {@course_id()}")
 }

@@ -86,5 +86,35 @@ pub Migrations is db.Schema {
       "500 >= (select count(*) from section where course_id = course.id)",
       message: "A course may have 500 sections at most.",
     ),
+    db.step(
+      "create_enrollment",
+      """
+        create table enrollment (
+          course_id bigint not null,
+          student_id bigint not null references account,
+          section_id bigint not null,
+          primary key (course_id, student_id),
+          foreign key (course_id, section_id) references section (course_id, id));
+        create index enrollment_by_student on enrollment (student_id);
+        create index enrollment_by_section on enrollment (section_id, student_id)
+        """,
+    ),
+    db_rules.always(
+      "student_is_not_staff",
+      "enrollment",
+      """
+        not exists (select 1 from course
+          where id = enrollment.course_id and teacher_id = enrollment.student_id)
+        and not exists (select 1 from assistant
+          where course_id = enrollment.course_id and account_id = enrollment.student_id)
+        """,
+      message: "A course's student can't also teach or assist in it.",
+    ),
+    db_rules.always(
+      "student_quota",
+      "course",
+      "5000 >= (select count(*) from enrollment where course_id = course.id)",
+      message: "A course may have 5,000 students at most.",
+    ),
   ]
 }

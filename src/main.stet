@@ -15,6 +15,7 @@ import ./courses
 import ./database
 import ./departments
 import ./sections
+import ./students
 
 fn add_routes(edit router: http.Router<Text>) {
   accounts.add_routes(edit router)
@@ -22,6 +23,7 @@ fn add_routes(edit router: http.Router<Text>) {
   courses.add_routes(edit router)
   categories.add_routes(edit router)
   sections.add_routes(edit router)
+  students.add_routes(edit router)
   router.health("/healthz", () => true)
 }
 

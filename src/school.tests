@@ -3,7 +3,7 @@ import json
 import keys { FakeKeys }
 import sql
 import server/db { Schema }
-import server/scenarios { TestClient, as_user }
+import server/scenarios { Reply, TestClient, as_user }
 import server/test_db
 import ./database
 import ./main
@@ -77,4 +77,15 @@ pub fn Course.open_section(self, name: Str) -> Section {
   assistant = add_person("{name} assistant")
   expect @tess.client.put("{@path}/sections/{id}/assistants/{assistant.id}", "").status() == 204
   Section { id, assistant }
+}
+
+pub fn Course.place(self, student: Person, section: Section) -> Reply {
+  body = json.object().put("section_id", section.id).finish()
+  @tess.client.put("{@path}/students/{student.id}", body)
+}
+
+pub fn Course.add_student(self, name: Str, section: Section) -> Person {
+  student = add_person(name)
+  expect @place(student, section).status() == 204
+  student
 }

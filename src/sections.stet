@@ -44,6 +44,11 @@ fn add_section(teacher: Teacher, edit tx: Tx, new: NewSection) -> Created<Sectio
 }
 
 fn remove_section(teacher: Teacher, edit tx: Tx, section: Int) {
+  enrolled = teacher.enrollments().where("section_id = {section}")
+  if tx.one<Int>("select student_id from {enrolled} limit 1") is not none {
+    fail error.conflict("That section has students.", code: "has_students")
+  }
+
   tx.execute("delete from {teacher.assistants()} where section_id = {section}")
   tx.must_change("delete from {teacher.sections()} where id = {section}")
 }

@@ -1,0 +1,56 @@
+// A course's students, each of whom is in one section.
+import error
+import json { Json }
+import sql { Row }
+import server/db { Page, Tx }
+import server/http
+import server/verbs { Verbs }
+import ./access { Participant, Teacher }
+import ./accounts { Paging }
+
+pub fn add_routes(edit router: http.Router<Text>) {
+  router.query("GET /courses/:course/students", list_students)
+  router.change("PUT /courses/:course/students/:student", enroll)
+  router.change("DELETE /courses/:course/students/:student", withdraw)
+}
+
+pub data Student is Json, Row { student_id: Int, name: Text, section_id: Int }
+pub data InSection is http.Query { section_id: Int? = none }
+
+// The students whose scores the caller may see.
+pub fn visible(caller: Participant, filter: InSection = InSection {}) -> sql.Rows<Student> {
+  rows: sql.Rows<Student> = """
+    select enrollment.student_id, account.name, enrollment.section_id
+    from {caller.enrollments()} join {caller.students()} on account.id = enrollment.student_id
+    """
+
+  section_id = filter.section_id else return rows
+  rows.where("section_id = {section_id}")
+}
+
+pub fn list_students(
+  caller: Participant,
+  edit tx: Tx,
+  filter: InSection,
+  paging: Paging,
+) -> Page<Student> {
+  tx.page<Student>(visible(caller, filter), "student_id", paging.page())
+}
+
+data Placement is Json { section_id: Int }
+
+// A student who's already enrolled moves to that section, and keeps their scores.
+fn enroll(teacher: Teacher, edit tx: Tx, student: Int, placement: Placement) {
+  _ = error.found(tx.one<Int>("select id from {teacher.accounts()} where id = {student}"))
+  found = tx.one<Int>("select id from {teacher.sections()} where id = {placement.section_id}")
+  section_id = error.check_field("section_id", found, "isn't a section of this course")
+  tx.execute("""
+    insert into {teacher.enrollments()} (course_id, student_id, section_id)
+    values ({teacher.course_id()}, {student}, {section_id})
+    on conflict (course_id, student_id) do update set section_id = excluded.section_id
+    """)
+}
+
+fn withdraw(teacher: Teacher, edit tx: Tx, student: Int) {
+  tx.must_change("delete from {teacher.enrollments()} where student_id = {student}")
+}

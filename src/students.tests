@@ -1,0 +1,69 @@
+import keys
+import tasks
+import server/scenarios
+import ./school { Person, add_person, open_course, with_server }
+
+with scenarios
+with keys.Keys, KeyChecks = school.test_keys()
+
+fn names_seen(person: Person, path: Str) -> Text {
+  listed = person.client.get(path)
+  List.filled_by(listed.int_at("items.size"), at => listed.text_at("items.{at}.name")).join(" ")
+}
+
+test "a student sees themselves, an assistant their section and the teacher everyone" {
+  with_server(() => {
+    course = open_course()
+    (monday, friday) = (course.open_section("Monday"), course.open_section("Friday"))
+    (sam, _) = (course.add_student("Sam", monday), course.add_student("Sue", monday))
+    _ = course.add_student("Sol", friday)
+
+    path = "{course.path}/students"
+    expect names_seen(sam, path) == "Sam"
+    expect names_seen(monday.assistant, path) == "Sam Sue"
+    expect names_seen(monday.assistant, "{path}?section_id={friday.id}") == ""
+    expect names_seen(course.tess, path) == "Sam Sue Sol"
+    expect names_seen(course.tess, "{path}?section_id={friday.id}") == "Sol"
+    expect course.hana.client.get(path).status() == 403
+
+    expect course.place(sam, friday).status() == 204
+    expect names_seen(friday.assistant, path) == "Sam Sol"
+    expect course.tess.client.delete("{course.path}/sections/{friday.id}").status() == 409
+
+    expect friday.assistant.client.delete("{path}/{sam.id}").status() == 403
+    expect course.tess.client.delete("{path}/{sam.id}").status() == 204
+    expect sam.client.get(course.path).status() == 404
+  })
+}
+
+test "a course's staff can't be its students, but may study another" {
+  with_server(() => {
+    (course, other) = (open_course(), open_course("Biology"))
+    (monday, theirs) = (course.open_section("Monday"), other.open_section("Friday"))
+    sam = course.add_student("Sam", monday)
+    expect course.place(course.tess, monday).status() == 409
+    expect course.place(monday.assistant, monday).status() == 409
+    post = "{course.path}/sections/{monday.id}/assistants/{sam.id}"
+    expect course.tess.client.put(post, "").status() == 409
+
+    expect course.place(sam, theirs).status() == 400
+    expect other.place(monday.assistant, theirs).status() == 204
+  })
+}
+
+test "someone who's enrolled and made an assistant at once becomes only one of them" {
+  with_server(() => {
+    (course, sam) = (open_course(), add_person("Sam"))
+    monday = course.open_section("Monday")
+    post = "{course.path}/sections/{monday.id}/assistants/{sam.id}"
+    statuses = tasks.map_index(2, i => {
+      if i == 0 {
+        course.place(sam, monday).status()
+      } else {
+        course.tess.client.put(post, "").status()
+      }
+    })
+
+    expect statuses.sorted() == [204, 409]
+  })
+}
