@@ -202,6 +202,26 @@ pub fn Teacher.categories(self) -> sql.Writable<Categories, sql.Everyone> {
   Categories.rows().restrict_to("course_id = {@course_id()}")
 }
 
+pub type Assignments {}
+
+Assignments is tables.Shared {
+  name = "assignment"
+  fixed = ["course_id"]
+}
+
+pub Assignments is row_ids.Table {
+  Key = Int
+  fn column() -> row_ids.Column { Assignments.whole().ids_in("id") }
+}
+
+pub fn Participant.assignments(self) -> sql.Rows<Assignments> {
+  Assignments.rows().where("course_id = {@course_id}").read_only()
+}
+
+pub fn Teacher.assignments(self) -> sql.Writable<Assignments, sql.Everyone> {
+  Assignments.rows().restrict_to("course_id = {@course_id()}")
+}
+
 // ## Sections and their people
 
 pub type Sections {}

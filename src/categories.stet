@@ -68,6 +68,11 @@ pub fn save(teacher: Teacher, edit tx: Tx, scheme: Scheme) {
 
   rows = teacher.categories()
   kept = scheme.filter_map(each => each.id)
+  stranded = teacher.assignments().where("category_id <> all({kept})")
+  if tx.one<Int>("select id from {stranded} limit 1") is not none {
+    fail error.conflict("A category that has assignments is left out.", code: "has_assignments")
+  }
+
   tx.execute("delete from {rows} where id <> all({kept})")
   for each in scheme {
     match each.id {

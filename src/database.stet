@@ -116,5 +116,28 @@ pub Migrations is db.Schema {
       "5000 >= (select count(*) from enrollment where course_id = course.id)",
       message: "A course may have 5,000 students at most.",
     ),
+    db.step(
+      "create_assignment",
+      """
+        create table assignment (
+          id bigserial primary key,
+          course_id bigint not null,
+          category_id bigint not null,
+          title text not null,
+          points_possible numeric(8, 2) not null
+            check (points_possible > 0 and points_possible <= 100000),
+          is_final boolean not null,
+          is_released boolean not null default false,
+          unique (course_id, id),
+          foreign key (course_id, category_id) references category (course_id, id));
+        create unique index one_final on assignment (course_id) where is_final
+        """,
+    ),
+    db_rules.always(
+      "assignment_quota",
+      "course",
+      "300 >= (select count(*) from assignment where course_id = course.id)",
+      message: "A course may have 300 assignments at most.",
+    ),
   ]
 }

@@ -89,3 +89,22 @@ pub fn Course.add_student(self, name: Str, section: Section) -> Person {
   expect @place(student, section).status() == 204
   student
 }
+
+pub fn assignment_body(category_id: Int, possible: Int, is_final: Bool = false) -> Text {
+  json.object()
+    .put("category_id", category_id)
+    .put("title", "Task")
+    .put("points_possible", possible)
+    .put("is_final", is_final)
+    .finish()
+}
+
+// Returns the assignment's path.
+pub fn Course.assign(self, category_id: Int, possible: Int, is_final: Bool = false) -> Text {
+  body = assignment_body(category_id, possible, is_final)
+  "{@path}/assignments/{@tess.client.post("{@path}/assignments", body).int_at("id")}"
+}
+
+pub fn Course.release(self, assignment: Str) {
+  expect @tess.client.put("{assignment}/release", "").status() == 204
+}

@@ -1,0 +1,70 @@
+import keys
+import tasks
+import server/scenarios
+import ./school { assignment_body, database_refuses, open_course, with_server }
+
+with scenarios
+with keys.Keys, KeyChecks = school.test_keys()
+
+test "only the teacher changes or releases an assignment" {
+  with_server(() => {
+    course = open_course()
+    (tess, ada) = (course.tess.client, course.open_section("Monday").assistant.client)
+    (path, essay) = ("{course.path}/assignments", course.assign(course.homework, 10))
+    expect ada.post(path, assignment_body(course.homework, 10)).status() == 403
+    expect ada.patch(essay, `{"title":"Essay"}`).status() == 403
+    expect ada.put("{essay}/release", "").status() == 403
+
+    expect tess.patch(essay, `{"title":"Essay","points_possible":12.5}`).status() == 200
+    expect ada.get(path).json_at("assignments.0")
+      == `{"id":1,"category_id":1,"title":"Essay","points_possible":12.50,"is_final":false,`
+        + `"is_released":false}`
+
+    course.release(essay)
+    expect ada.get(path).json_at("assignments.0.is_released") == "true"
+    expect tess.delete("{essay}/release").status() == 204
+    expect ada.get(path).json_at("assignments.0.is_released") == "false"
+    expect tess.delete(essay).status() == 204
+    expect ada.get(path).int_at("assignments.size") == 0
+  })
+}
+
+test "an assignment has points, and always has a category of its own course" {
+  with_server(() => {
+    (course, other) = (open_course(), open_course("Biology"))
+    (tess, path) = (course.tess.client, "{course.path}/assignments")
+    expect tess.post(path, assignment_body(course.homework, 0)).status() == 400
+    expect tess.post(path, assignment_body(other.homework, 10)).status() == 400
+
+    _ = course.assign(course.homework, 10)
+    only_exams = `{"categories":[{"id":3,"name":"Exams","weight":100}]}`
+    expect tess.put("{course.path}/categories", only_exams).text_at("code") == "has_assignments"
+  })
+}
+
+test "a course has one final, even if two are added at once" {
+  with_server(() => {
+    course = open_course()
+    (tess, path) = (course.tess.client, "{course.path}/assignments")
+    replies = tasks.map_index(2, _ => tess.post(path, assignment_body(course.exams, 100, true)))
+    expect replies.map(reply => reply.status()).sorted() == [201, 409]
+
+    exam = "{path}/{tess.get(path).int_at("assignments.0.id")}"
+    expect tess.patch(exam, `{"title":"Final"}`).status() == 200
+    midterm = course.assign(course.exams, 100)
+    expect tess.patch(midterm, `{"is_final":true}`).text_at("code") == "has_final"
+    expect database_refuses("update assignment set is_final = true")
+  })
+}
+
+// This runs many times, and loses a different reply each time.
+test "a retry doesn't add an assignment twice, even if a reply is lost" {
+  with_server(() => {
+    course = open_course()
+    tess = course.tess.client.with_header("idempotency-key", "k")
+    (path, body) = ("{course.path}/assignments", assignment_body(course.homework, 10))
+    _ = simulate(only: [:lost_reply], () => tess.post(path, body))
+    expect tess.post(path, body).status() == 201
+    expect tess.get(path).int_at("assignments.size") == 1
+  })
+}
