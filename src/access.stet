@@ -285,3 +285,47 @@ pub fn Participant.students(self) -> sql.Rows<Accounts> {
 pub fn Teacher.enrollments(self) -> sql.Writable<Enrollments, sql.Everyone> {
   Enrollments.rows().restrict_to("course_id = {@course_id()}")
 }
+
+// ## Scores
+
+pub type Scores {}
+
+Scores is tables.Shared {
+  name = "score"
+  fixed = ["course_id", "assignment_id", "student_id"]
+}
+
+// The teacher of the path's course, or one of its assistants.
+pub check Grader { pub readonly participant: Participant }
+
+pub Grader is verbs.Caller<Text> {
+  checks = ["in the course", "teaches or assists in it"]
+  fn admit(take by: SignedIn<Text>, given: InCourse, edit tx: Tx) -> Grader {
+    participant = admit_to(given.course, by, edit tx)
+    if not participant.is_grader() { fail error.forbidden() }
+    Grader { participant }
+  }
+}
+
+fn Participant.is_grader(self) -> Bool { @parts.teaches or @parts.assists }
+
+pub fn Grader.course_id(self) -> Int { @participant.course_id }
+
+fn Participant.their_students_scores(self) -> sql.Writable<Scores, sql.Everyone> {
+  Scores.rows().restrict_to("""
+    course_id = {@course_id} and student_id in (select enrollment.student_id from {@enrollments()})
+    """)
+}
+
+pub fn Grader.scores(self) -> sql.Writable<Scores, sql.Everyone> {
+  @participant.their_students_scores()
+}
+
+// A student can't reach an unreleased score, so no route can show them one or compute from it.
+pub fn Participant.scores(self) -> sql.Rows<Scores> {
+  rows = @their_students_scores().read_only()
+  if @is_grader() { return rows }
+  rows.where(
+    "assignment_id in (select assignment.id from {@assignments()} where assignment.is_released)"
+  )
+}

@@ -139,5 +139,32 @@ pub Migrations is db.Schema {
       "300 >= (select count(*) from assignment where course_id = course.id)",
       message: "A course may have 300 assignments at most.",
     ),
+    db.step(
+      "create_score",
+      """
+        create table score (
+          course_id bigint not null,
+          assignment_id bigint not null,
+          student_id bigint not null references account,
+          status text not null check (status in ('graded', 'late', 'missing', 'excused')),
+          points numeric(8, 2) check (points >= 0),
+          days_late integer check (days_late between 1 and 10000),
+          check ((points is not null) = (status in ('graded', 'late'))),
+          check ((days_late is not null) = (status = 'late')),
+          primary key (assignment_id, student_id),
+          foreign key (course_id, assignment_id) references assignment (course_id, id)
+            on delete cascade);
+        create index score_by_student on score (course_id, student_id)
+        """,
+    ),
+    db_rules.always(
+      "score_within_possible",
+      "score",
+      """
+        coalesce(points, 0)
+          <= (select points_possible from assignment where id = score.assignment_id)
+        """,
+      message: "A score would be more than the points possible.",
+    ),
   ]
 }

@@ -15,6 +15,7 @@ import ./categories
 import ./courses
 import ./database
 import ./departments
+import ./scores
 import ./sections
 import ./students
 
@@ -26,6 +27,7 @@ fn add_routes(edit router: http.Router<Text>) {
   sections.add_routes(edit router)
   students.add_routes(edit router)
   assignments.add_routes(edit router)
+  scores.add_routes(edit router)
   router.health("/healthz", () => true)
 }
 

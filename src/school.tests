@@ -108,3 +108,18 @@ pub fn Course.assign(self, category_id: Int, possible: Int, is_final: Bool = fal
 pub fn Course.release(self, assignment: Str) {
   expect @tess.client.put("{assignment}/release", "").status() == 204
 }
+
+pub fn Person.enter(self, assignment: Str, student: Person, mark: Str) -> Reply {
+  @client.put("{assignment}/scores/{student.id}", mark)
+}
+
+pub fn graded(points: Int) -> Text {
+  json.object().put("status", "graded").put("points", points).finish()
+}
+
+pub fn late(points: Int, days_late: Int) -> Text {
+  json.object().put("status", "late").put("points", points).put("days_late", days_late).finish()
+}
+
+pub const missing: Str = `{"status":"missing"}`
+pub const excused: Str = `{"status":"excused"}`

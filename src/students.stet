@@ -28,6 +28,11 @@ pub fn visible(caller: Participant, filter: InSection = InSection {}) -> sql.Row
   rows.where("section_id = {section_id}")
 }
 
+// Fails with 404 if the caller may not see that student.
+pub fn find(caller: Participant, edit tx: Tx, id: Int) -> Student {
+  error.found(tx.one<Student>("select * from {visible(caller)} student where student_id = {id}"))
+}
+
 pub fn list_students(
   caller: Participant,
   edit tx: Tx,
@@ -51,6 +56,7 @@ fn enroll(teacher: Teacher, edit tx: Tx, student: Int, placement: Placement) {
     """)
 }
 
+// Their scores are kept, out of sight, in case they're enrolled again.
 fn withdraw(teacher: Teacher, edit tx: Tx, student: Int) {
   tx.must_change("delete from {teacher.enrollments()} where student_id = {student}")
 }
