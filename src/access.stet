@@ -13,6 +13,7 @@ import server/row_ids
 import server/tables
 import server/verbs
 import ./grading/marks { Percent }
+import ./grading/report { View }
 
 // ## Callers
 
@@ -328,4 +329,9 @@ pub fn Participant.scores(self) -> sql.Rows<Scores> {
   rows.where(
     "assignment_id in (select assignment.id from {@assignments()} where assignment.is_released)"
   )
+}
+
+// The rows above would give a student only released scores anyway, but mustn't be called all.
+pub fn Participant.check_view(self, view: View) {
+  if view is :all and not @is_grader() { fail error.forbidden() }
 }

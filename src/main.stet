@@ -15,6 +15,7 @@ import ./categories
 import ./courses
 import ./database
 import ./departments
+import ./grades
 import ./scores
 import ./sections
 import ./students
@@ -28,6 +29,7 @@ fn add_routes(edit router: http.Router<Text>) {
   students.add_routes(edit router)
   assignments.add_routes(edit router)
   scores.add_routes(edit router)
+  grades.add_routes(edit router)
   router.health("/healthz", () => true)
 }
 

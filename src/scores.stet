@@ -5,7 +5,7 @@ import sql { Row }
 import server/db { Page, Tx }
 import server/http
 import server/verbs { Verbs }
-import ./access { Grader, Participant }
+import ./access { Grader, Participant, Scores }
 import ./accounts { Paging }
 import ./grading/marks { DaysLate, Late, Mark, OnTime, Points, PointsPossible }
 import ./grading/report { Marks }
@@ -46,6 +46,16 @@ fn Columns.mark(self) -> Mark {
 }
 
 data Stored is Row { student_id: Int, assignment_id: Int, columns: Columns }
+
+// Returns each of those students' marks, in the same order.
+pub fn marks_of(student_ids: [Int], rows: sql.Rows<Scores>, edit tx: Tx) -> List<Marks> {
+  var found = Map<Int, Marks>()
+  for score in tx.all<Stored>("select * from {rows} where student_id = any({student_ids})") {
+    found.get_or_insert(score.student_id, Map())[score.assignment_id] = score.columns.mark()
+  }
+
+  student_ids.map(id => found.swap_remove(id) else Map())
+}
 
 // ## Routes
 
