@@ -326,6 +326,10 @@ pub fn Grader.scores(self) -> sql.Writable<Scores, sql.Everyone> {
 pub fn Participant.scores(self) -> sql.Rows<Scores> {
   rows = @their_students_scores().read_only()
   if @is_grader() { return rows }
+  @only_released(rows)
+}
+
+fn Participant.only_released(self, take rows: sql.Rows<Scores>) -> sql.Rows<Scores> {
   rows.where(
     "assignment_id in (select assignment.id from {@assignments()} where assignment.is_released)"
   )
@@ -334,4 +338,32 @@ pub fn Participant.scores(self) -> sql.Rows<Scores> {
 // The rows above would give a student only released scores anyway, but mustn't be called all.
 pub fn Participant.check_view(self, view: View) {
   if view is :all and not @is_grader() { fail error.forbidden() }
+}
+
+// ## Comparing sections
+
+// The teacher of the path's course, or its department's head. A head who's enrolled in the course
+// is only a student there.
+pub check Reviewer { pub readonly participant: Participant }
+
+pub Reviewer is verbs.Caller<Text> {
+  checks = ["in the course", "teaches it or heads its department", "doesn't study it"]
+  fn admit(take by: SignedIn<Text>, given: InCourse, edit tx: Tx) -> Reviewer {
+    participant = admit_to(given.course, by, edit tx)
+    parts = participant.parts
+    if parts.studies or not (parts.teaches or parts.heads) { fail error.forbidden() }
+    Reviewer { participant }
+  }
+}
+
+// These two reach every student, so package.stet keeps them to the module that sums grades up.
+pub fn Reviewer.enrollments(self) -> sql.Rows<Enrollments> {
+  Enrollments.rows().where("course_id = {@participant.course_id}").read_only()
+}
+
+pub fn Reviewer.scores(self, view: View) -> sql.Rows<Scores> {
+  rows = Scores.rows().where("course_id = {@participant.course_id}").read_only()
+  if view is :released { return @participant.only_released(rows) }
+  if not @participant.parts.teaches { fail error.forbidden() }
+  rows
 }

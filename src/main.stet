@@ -12,6 +12,7 @@ import ./access { Role }
 import ./accounts
 import ./assignments
 import ./categories
+import ./comparison
 import ./courses
 import ./database
 import ./departments
@@ -30,6 +31,7 @@ fn add_routes(edit router: http.Router<Text>) {
   assignments.add_routes(edit router)
   scores.add_routes(edit router)
   grades.add_routes(edit router)
+  comparison.add_routes(edit router)
   router.health("/healthz", () => true)
 }
 

@@ -1,0 +1,53 @@
+import keys
+import server/scenarios
+import ./school { graded, open_course, with_server }
+
+with scenarios
+with keys.Keys, KeyChecks = school.test_keys()
+
+test "a head compares sections by their released scores" {
+  with_server(() => {
+    course = open_course()
+    (monday, friday) = (course.open_section("Monday"), course.open_section("Friday"))
+    _ = course.open_section("Empty")
+    _ = course.add_student("Ungraded", friday)
+    quiz = course.assign(course.quizzes, 100)
+    for (section, points) in [(monday, 95), (friday, 55), (monday, 70), (monday, 72)] {
+      student = course.add_student("Sam {points}", section)
+      expect section.assistant.enter(quiz, student, graded(points)).status() == 204
+    }
+
+    (hana, path) = (course.hana.client, "{course.path}/distribution")
+    expect hana.get(path).int_at("course.without_grade") == 5
+    expect hana.get("{path}?scores=all").status() == 403
+    expect course.tess.client.get("{path}?scores=all").json_at("course.mean") == "73.00"
+
+    course.release(quiz)
+    shown = hana.get(path)
+    expect shown.json_at("course.median") == "71.00" and not shown.contains("Sam")
+    expect shown.json_at("sections.0.distribution.mean") == "79.00"
+    expect shown.json_at("sections.0.distribution.bands.7") == `{"from":70,"students":2}`
+    expect shown.text_at("sections.1.name") == "Friday"
+    expect shown.int_at("sections.1.distribution.students") == 2
+    expect shown.json_at("sections.1.distribution.mean") == "55.00"
+    expect shown.json_at("sections.2.distribution.mean") == "null"
+  })
+}
+
+test "students, assistants and other heads can't compare sections" {
+  with_server(() => {
+    (course, other) = (open_course(), open_course("Biology"))
+    monday = course.open_section("Monday")
+    path = "{course.path}/distribution"
+    expect course.add_student("Sam", monday).client.get(path).status() == 403
+    expect monday.assistant.client.get(path).status() == 403
+    expect other.hana.client.get(path).status() == 404
+
+    // A head who enrolls is only a student there.
+    expect course.place(course.hana, monday).status() == 204
+    expect course.hana.client.get(path).status() == 403
+
+    expect school.admin().patch("/departments/2", `{"head_id":null}`).status() == 200
+    expect other.hana.client.get("{other.path}/distribution").status() == 404
+  })
+}
