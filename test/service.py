@@ -1,0 +1,53 @@
+"""Starts the built program for a script, and calls it."""
+import contextlib
+import json
+import os
+import subprocess
+import time
+import urllib.error
+import urllib.request
+from fractions import Fraction
+
+ADMIN = "the-admin-token-for-scripts"
+
+
+def call(token, method, path, body=None):
+    """Returns the reply's JSON, with exact numbers. Any status but 2xx raises an HTTPError."""
+    request = urllib.request.Request(
+        os.environ["URL"] + path,
+        method=method,
+        data=None if body is None else json.dumps(body, default=float).encode(),
+        headers={"authorization": f"Bearer {token}", "content-type": "application/json"},
+    )
+    with urllib.request.urlopen(request, timeout=60) as reply:
+        return json.loads(reply.read() or "null", parse_float=Fraction)
+
+
+def add_person(name, role="member"):
+    """Returns their id and their token."""
+    account = call(ADMIN, "POST", "/accounts", {"name": name, "role": role})["id"]
+    return account, call(ADMIN, "POST", f"/accounts/{account}/token")["token"]
+
+
+def open_course(categories):
+    """Returns the course's path, its teacher's token and its head's."""
+    (_, teacher), (head_id, head) = add_person("Tess", "teacher"), add_person("Hana")
+    department = call(ADMIN, "POST", "/departments", {"name": "Math", "head_id": head_id})
+    course = {"department_id": department["id"], "title": "Algebra", "categories": categories}
+    return f"/courses/{call(teacher, 'POST', '/courses', course)['id']}", teacher, head
+
+
+@contextlib.contextmanager
+def running():
+    server = subprocess.Popen([os.environ["PROGRAM"]], env={**os.environ, "ADMIN_TOKEN": ADMIN})
+    try:
+        for _ in range(600):
+            assert server.poll() is None, "the server stopped"
+            with contextlib.suppress(urllib.error.URLError, ConnectionError):
+                call(ADMIN, "GET", "/me")
+                break
+            time.sleep(0.1)
+        yield server
+    finally:
+        server.terminate()
+        server.wait()

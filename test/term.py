@@ -1,0 +1,136 @@
+#!/usr/bin/env python3
+"""A term of random scores, entered by four assistants at once, and checked against a plain model.
+
+The model uses exact fractions, tries every combination of drops, and tries every mark on the final.
+"""
+import itertools
+import math
+import random
+import statistics
+from concurrent.futures import ThreadPoolExecutor
+from fractions import Fraction
+
+from service import add_person, call, open_course, running
+
+rng = random.Random(1)
+CATEGORIES = [
+    {"name": "Homework", "weight": 27.5, "drops_one": True, "late_penalty_per_day": 12.5},
+    {"name": "Quizzes", "weight": 22.5, "drops_one": False, "late_penalty_per_day": 33},
+    {"name": "Exams", "weight": 50, "drops_one": True, "late_penalty_per_day": 0},
+]
+
+
+def round_down(number):
+    return Fraction(math.floor(number * 100), 100)
+
+
+def earned(mark, possible, category):
+    daily = possible * Fraction(category["late_penalty_per_day"]) / 100
+    return max(Fraction(mark.get("points", 0)) - round_down(daily * mark.get("days_late", 0)), 0)
+
+
+def model_grade(assignments, marks):
+    weights, options = [], []
+    for category in CATEGORIES:
+        counted = [
+            (earned(marks[a["id"]], a["points_possible"], category), a)
+            for a in assignments
+            if a["category_id"] == category["id"]
+            and a["id"] in marks
+            and marks[a["id"]]["status"] != "excused"
+        ]
+        if not counted:
+            continue
+        kept = [counted]
+        if category["drops_one"] and len(counted) > 1:
+            kept += [[c for c in counted if c is not out] for out in counted if not out[1]["is_final"]]
+        weights.append(Fraction(category["weight"]))
+        options.append([sum(e for e, _ in k) / sum(a["points_possible"] for _, a in k) for k in kept])
+    if not weights:
+        return None
+    best = max(sum(w * r for w, r in zip(weights, ratios)) for ratios in itertools.product(*options))
+    return round_down(100 * best / sum(weights))
+
+
+def model_outlook(assignments, marks, target):
+    final = next(a for a in assignments if a["is_final"])
+    if final["id"] in marks:
+        return {"status": "already_marked"}
+    for hundredths in range(int(final["points_possible"] * 100) + 1):
+        points = Fraction(hundredths, 100)
+        grade = model_grade(assignments, {**marks, final["id"]: {"status": "graded", "points": points}})
+        if grade >= target and points == 0:
+            return {"status": "secured"}
+        if grade >= target:
+            return {"status": "needed", "points": points, "points_possible": final["points_possible"]}
+    return {"status": "out_of_reach", "best_grade": grade}
+
+
+def random_mark(assignment):
+    points = rng.randint(0, int(assignment["points_possible"] * 4)) / 4
+    return rng.choice(
+        [{"status": "graded", "points": points}] * 4
+        + [{"status": "late", "points": points, "days_late": rng.randint(1, 4)}] * 2
+        + [{"status": "missing"}, {"status": "excused"}]
+    )
+
+
+def grade_section(section):
+    for student in section["students"]:
+        for assignment, mark in student["marks"].items():
+            path = f"{course}/assignments/{assignment}/scores/{student['id']}"
+            call(section["assistant"], "PUT", path, mark)
+
+
+with running():
+    course, teacher, head = open_course(CATEGORIES)
+    assignments = []
+    for category, stored in zip(CATEGORIES, call(teacher, "GET", f"{course}/categories")["categories"]):
+        category["id"] = stored["id"]
+        for number in range(4):
+            is_final = category["name"] == "Exams" and number == 3
+            possible = 2 if is_final else rng.choice([0.75, 1, 3, 10, 100])
+            new = {"category_id": stored["id"], "title": "Task", "points_possible": possible}
+            assignments.append(call(teacher, "POST", f"{course}/assignments", {**new, "is_final": is_final}))
+    released = {a["id"] for a in assignments if not a["is_final"] and rng.random() < 0.75}
+    for assignment in released:
+        call(teacher, "PUT", f"{course}/assignments/{assignment}/release")
+
+    sections = []
+    for name in "ABCD":
+        section = call(teacher, "POST", f"{course}/sections", {"name": name})["id"]
+        assistant_id, assistant = add_person("Ada")
+        call(teacher, "PUT", f"{course}/sections/{section}/assistants/{assistant_id}")
+        sections.append({"assistant": assistant, "students": []})
+        for _ in range(15):
+            student, token = add_person("Sam")
+            call(teacher, "PUT", f"{course}/students/{student}", {"section_id": section})
+            marks = {a["id"]: random_mark(a) for a in assignments if rng.random() < 0.8}
+            sections[-1]["students"].append({"id": student, "token": token, "marks": marks})
+
+    with ThreadPoolExecutor(len(sections)) as pool:
+        list(pool.map(grade_section, sections))
+
+    outlooks = set()
+    for section, compared in zip(sections, call(head, "GET", f"{course}/distribution")["sections"]):
+        listed = call(section["assistant"], "GET", f"{course}/grades?scores=all")["items"]
+        assert len(listed) == len(section["students"])
+        grades = []
+        for student, summary in zip(section["students"], listed):
+            assert summary["grade"] == model_grade(assignments, student["marks"]), student
+            assert summary["final_exam"] == model_outlook(assignments, student["marks"], 60), student
+
+            seen = {a: mark for a, mark in student["marks"].items() if a in released}
+            target = rng.randint(30, 70)
+            report = call(student["token"], "GET", f"{course}/grades/{student['id']}?target={target}")
+            assert report["grade"] == model_grade(assignments, seen), student
+            assert report["final_exam"] == model_outlook(assignments, seen, target), student
+            outlooks |= {report["final_exam"]["status"], summary["final_exam"]["status"]}
+            grades += [] if report["grade"] is None else [report["grade"]]
+
+        spread = compared["distribution"]
+        assert spread["mean"] == round_down(statistics.mean(grades))
+        assert spread["median"] == round_down(statistics.median(grades))
+        assert (spread["lowest"], spread["highest"]) == (min(grades), max(grades))
+
+    assert outlooks == {"secured", "needed", "out_of_reach", "already_marked"}, outlooks
