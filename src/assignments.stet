@@ -78,7 +78,10 @@ fn change_assignment(
     update {rows} set category_id = {new.category_id}, title = {new.title},
       points_possible = {new.points_possible}, is_final = {new.is_final}
     where id = {assignment} returning *
-    """))
+    """)) catch e {
+    if e.cause != :constraint("within_possible") { fail e }
+    fail error.conflict("A score is more than that many points.", code: "too_few_points")
+  }
 }
 
 fn remove_assignment(teacher: Teacher, edit tx: Tx, assignment: Int) {

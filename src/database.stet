@@ -128,7 +128,7 @@ pub Migrations is db.Schema {
             check (points_possible > 0 and points_possible <= 100000),
           is_final boolean not null,
           is_released boolean not null default false,
-          unique (course_id, id),
+          unique (course_id, id, points_possible),
           foreign key (course_id, category_id) references category (course_id, id));
         create unique index one_final on assignment (course_id) where is_final
         """,
@@ -139,6 +139,8 @@ pub Migrations is db.Schema {
       "300 >= (select count(*) from assignment where course_id = course.id)",
       message: "A course may have 300 assignments at most.",
     ),
+    // A score has its assignment's points possible, which the foreign key keeps up to date, so that
+    // a check can compare the two. A rule that read both tables made graders' writes conflict.
     db.step(
       "create_score",
       """
@@ -148,23 +150,17 @@ pub Migrations is db.Schema {
           student_id bigint not null references account,
           status text not null check (status in ('graded', 'late', 'missing', 'excused')),
           points numeric(8, 2) check (points >= 0),
+          points_possible numeric(8, 2) not null,
           days_late integer check (days_late between 1 and 10000),
           check ((points is not null) = (status in ('graded', 'late'))),
           check ((days_late is not null) = (status = 'late')),
+          constraint within_possible check (points <= points_possible),
           primary key (assignment_id, student_id),
-          foreign key (course_id, assignment_id) references assignment (course_id, id)
-            on delete cascade);
+          foreign key (course_id, assignment_id, points_possible)
+            references assignment (course_id, id, points_possible)
+            on update cascade on delete cascade);
         create index score_by_student on score (course_id, student_id)
         """,
-    ),
-    db_rules.always(
-      "score_within_possible",
-      "score",
-      """
-        coalesce(points, 0)
-          <= (select points_possible from assignment where id = score.assignment_id)
-        """,
-      message: "A score would be more than the points possible.",
     ),
   ]
 }

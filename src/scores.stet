@@ -106,8 +106,9 @@ fn enter_score(grader: Grader, edit tx: Tx, assignment: Int, student: Int, mark:
 
   Columns { status, points, days_late } = columns_of(mark)
   added = tx.execute_and_count("""
-    insert into {grader.scores()} (course_id, assignment_id, student_id, status, points, days_late)
-    values ({grader.course_id()}, {assignment}, {student}, {status}, {points}, {days_late})
+    insert into {grader.scores()}
+      (course_id, assignment_id, points_possible, student_id, status, points, days_late)
+    values ({grader.course_id()}, {assignment}, {possible}, {student}, {status}, {points}, {days_late})
     on conflict (assignment_id, student_id) do nothing
     """)
 

@@ -64,6 +64,12 @@ test "a score is never negative, or more than the points possible" {
 
     expect tess.enter(essay, sam, graded(10)).status() == 204
     expect tess.client.patch(essay, `{"points_possible":9.99}`).status() == 409
+    expect school.database_refuses("update score set points = 10.01")
+
+    // Raising the points possible makes room for a higher score.
+    expect tess.client.patch(essay, `{"points_possible":11}`).status() == 200
+    expect tess.enter(essay, sam, graded(11)).status() == 204
+    expect tess.client.patch(essay, `{"points_possible":10}`).text_at("code") == "too_few_points"
   })
 }
 

@@ -16,8 +16,8 @@ insert into enrollment select 1, id, id % 500 + 1 from account where id > 3;
 insert into assignment (course_id, category_id, title, points_possible, is_final, is_released)
   select 1, n % 50 + 1, repeat('T', 200), 100000 - n / 100.0, n = 300, true
   from generate_series(1, 300) n;
-insert into score
-  select 1, id, student_id, 'late', 60000 + (id * student_id) % 3000000 / 100.0, 1 + id % 5
+insert into score (course_id, assignment_id, points_possible, student_id, status, points, days_late)
+  select 1, id, points_possible, student_id, 'late', 60000 + (id * student_id) % 3000000 / 100.0, 1 + id % 5
   from enrollment, assignment where not is_final order by id, student_id;
 analyze account, section, enrollment, assignment, score
 """
