@@ -20,3 +20,30 @@
 5. Each category counts for its share of my grade, and the shares add up to 100.
 6. If I get the mark that I'm told I need on the final, I reach the target. No lower mark would do.
 7. Only my teacher and my own section's assistants can see or change my scores.
+
+## Other rules
+
+- The running grade leaves out work that has no score, and any category in which nothing counts yet.
+  The other categories keep their proportions. With nothing that counts, the grade is null.
+- The mark needed on the final leaves out other work that has no score, as the running grade does.
+- A category's only score isn't dropped. Nor is any score, if every allowed drop would hurt, which
+  can happen when the final is the worst. A tie drops the assignment that was created first.
+- Penalties come before the drop, and missing work may be dropped.
+- Scores are released an assignment at a time, and can be withheld again. A score that's entered or
+  changed after its release is seen at once. Being late, missing or excused is hidden like a score.
+- Students see every assignment's title and points possible, released or not.
+- A course has one teacher, who is whoever created it, and any teacher may enroll any account.
+- Students, assistants and heads need only a member's account. A student can't teach or assist in
+  the same course, and a head who's enrolled in a course is only a student there.
+- A head sees no student's name or score, though a very small section's figures can give a grade away.
+- The admin has no part in other people's courses, but can issue anyone's token. That ends their last.
+- A student who moves to another section keeps their scores. One who's withdrawn gets them back if
+  they're enrolled again, except for assignments that were deleted meanwhile.
+- `PUT /categories` removes the categories that it leaves out. A category that has assignments, an
+  assignment that has an enrolled student's score and a section that has students can't be removed.
+- Points possible can't be lowered beneath a score, even a withdrawn student's. Changing them doesn't
+  scale the scores.
+- A distribution has ten bands of 10%, and 100 is in the last. Its mean and median are rounded down,
+  and leave out the students who have no grade.
+- A course may have 50 categories, 300 assignments, 500 sections and 5,000 students. Numbers have two
+  decimal places, points go up to 100,000, days late to 10,000, and names to 200 characters.

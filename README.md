@@ -1,3 +1,108 @@
 # gradebook
 
-A weighted course gradebook: an HTTP service that keeps its data in Postgres. See SPEC.md.
+An HTTP service for course grades, which keeps its data in Postgres. It weights categories, applies
+late penalties, drops the score that hurts most, and tells students what they need on the final.
+NOTES.md has the choices that were made where SPEC.md is silent.
+
+## Running it
+
+`stet build` writes tmp/main. Give it an admin's token of 16 bytes or more, and `DATABASE_URL` for
+Postgres 14 or later. It creates its own tables, and listens on `HOST` and `PORT` (127.0.0.1:8080).
+Without a `DATABASE_URL`, this starts a development database:
+
+    export ADMIN_TOKEN=$(openssl rand -hex 16)
+    kit/bin/with-database tmp/main &
+
+On a new database, this sets up a course and grades one student:
+
+```sh
+api() { curl -s -X "$2" "127.0.0.1:8080$3" -H "Authorization: Bearer $1" ${4:+--json "$4"}; echo; }
+token() { api "$ADMIN_TOKEN" POST "/accounts/$1/token" | cut -d '"' -f 4; }
+
+api "$ADMIN_TOKEN" POST /accounts '{"name":"Tess","role":"teacher"}'  # account 2
+api "$ADMIN_TOKEN" POST /accounts '{"name":"Sam","role":"member"}'    # account 3
+api "$ADMIN_TOKEN" POST /departments '{"name":"Math"}'
+tess=$(token 2) sam=$(token 3)
+
+api "$tess" POST /courses '{"department_id":1,"title":"Algebra","categories":[
+  {"name":"Homework","weight":40,"drops_one":true,"late_penalty_per_day":10},
+  {"name":"Exams","weight":60}]}'
+api "$tess" POST /courses/1/sections '{"name":"Monday"}'
+api "$tess" PUT /courses/1/students/3 '{"section_id":1}'
+api "$tess" POST /courses/1/assignments '{"category_id":1,"title":"Set 1","points_possible":20}'
+api "$tess" POST /courses/1/assignments \
+  '{"category_id":2,"title":"Final","points_possible":100,"is_final":true}'
+api "$tess" PUT /courses/1/assignments/1/scores/3 '{"status":"late","points":18,"days_late":1}'
+api "$tess" PUT /courses/1/assignments/1/release
+
+api "$sam" GET '/courses/1/grades/3?target=85'  # The grade is 80.00, and 88.34 points are needed.
+```
+
+## Routes
+
+| Route | Who | Body |
+|-|-|-|
+| `POST /accounts`, `POST /accounts/:id/token` | admin | `name`, `role` (`member`, `teacher` or `admin`) |
+| `GET /accounts` | any teacher | |
+| `GET /me`, `/departments`, `/courses` | anyone signed in | |
+| `POST /departments`, `PATCH /departments/:id` | admin | `name`, `head_id`? |
+| `POST /courses` | any teacher | `department_id`, `title`, `target_grade`?, `categories` |
+| `GET /healthz` | anyone | |
+
+These are under `/courses/:course`, and are 404 to anyone who has no part in that course:
+
+| Route | Who | Body |
+|-|-|-|
+| `GET` the course, `/categories`, `/sections`, `/assignments` | anyone in it | |
+| `PATCH` the course | teacher | `title`, `target_grade` |
+| `PUT /categories` | teacher | `categories`, each with `id`?, `name`, `weight`, `drops_one`?, `late_penalty_per_day`? |
+| `POST /sections`, `DELETE /sections/:id` | teacher | `name` |
+| `PUT`, `DELETE /sections/:id/assistants/:account` | teacher | |
+| `PUT`, `DELETE /students/:account` | teacher | `section_id` |
+| `POST /assignments`, `PATCH`, `DELETE /assignments/:id` | teacher | `category_id`, `title`, `points_possible`, `is_final`? |
+| `PUT`, `DELETE /assignments/:id/release` | teacher | |
+| `GET /assignments/:id/scores` | teacher, assistant | |
+| `PUT`, `DELETE /assignments/:id/scores/:account` | teacher, assistant | `status`: `graded` with `points`, `late` with `points` and `days_late`, `missing` or `excused` |
+| `GET /students`, `/grades`, `/grades/:account` | teacher, assistant, student | |
+| `GET /distribution` | teacher, department head | |
+
+- An assistant reaches only their own sections' students, and a student only themselves.
+- Grades and distributions use released scores. With `?scores=all` they use unreleased ones too,
+  which is for the teacher, and for assistants on `/grades`.
+- A grade's `final_exam.status` is `needed` (with `points`), `secured`, `out_of_reach` (with
+  `best_grade`), `already_marked` or `no_final`. `?target=85` replaces the course's target.
+- A list that has `items` takes `?limit=` (up to 100) and `?after=`, which is the last page's `next`.
+  Lists of students, scores and grades also take `?section_id=`.
+- A write that's repeated with the same `Idempotency-Key` header is done once, apart from issuing a
+  token.
+
+## What's proved
+
+These are about the arithmetic in src/grading, for every input on which it returns an answer.
+
+- A late score loses the category's daily percentage of the points possible, rounded down. It's
+  never below zero, or above what the work would have earned on time.
+- Excused and unmarked work is in neither the points earned nor the points possible. Missing work
+  is a zero.
+- At most one score is dropped from a category, and only where that's allowed. No other that may be
+  dropped would help the category's percentage more, and a drop never lowers it.
+- The running grade is the exact weighted mean of the categories that have work that counts, rounded
+  down to a hundredth. A higher score never lowers it.
+- The mark needed on the final reaches the target, and no lower mark does. A target is called
+  secured only if a zero reaches it, and out of reach only if full marks don't.
+- A report of released scores is the same whatever the unreleased scores are.
+
+## What's checked as it runs
+
+The database refuses any write after which a course's weights wouldn't add up to 100, a score would
+be above its points possible, a course would have two finals, or a student would be on its staff.
+
+## What's only tested
+
+- Who may see and change what, including that a student's SQL can't reach an unreleased score.
+- Loading the right rows for the arithmetic, and putting its answers in the replies. test/term.py
+  compares the built program's grades with an independent model's.
+- Which score is dropped in a tie, and the distributions' figures.
+- Writes at the same time, retries and restarts.
+- The largest course, in test/largest.py. Its 1.5 million scores take about 2 s to compare across
+  sections, and the other routes that it times take under 0.1 s.
