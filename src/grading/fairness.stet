@@ -56,9 +56,6 @@ spec fn shares_improve(worse: [Share], better: [Share]) -> Bool {
 proof fn fractions_add(a: Int, b: Int, c: Int, d: Int, e: Int, f: Int, g: Int, h: Int, w: Int) {
   require b > 0, d > 0, f > 0, h > 0, w > 0, c * b >= a * d, g * f >= e * h
   claim (c * h + d * (w * g)) * (b * f) >= (a * f + b * (w * e)) * (d * h)
-
-  prove (c * b - a * d) * (f * h) >= 0
-  prove (g * f - e * h) * (w * (b * d)) >= 0
 }
 
 // If a/b <= c/d, then c/d reaches any level that a/b does.

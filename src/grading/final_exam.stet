@@ -115,6 +115,7 @@ pub fn outlook(categories: [Category], target: Percent) -> Outlook {
 
   var too_few = 0, enough = exam.possible.units
   while enough - too_few > 1 {
+    // The answer is always above `too_few`, and no more than `enough`.
     invariant 0 <= too_few < enough <= exam.possible.units
     invariant grade_with(categories, place, too_few) < target
     invariant grade_with(categories, place, enough) >= target

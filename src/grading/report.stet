@@ -79,11 +79,7 @@ pub proof fn unreleased_scores_are_hidden(syllabus: [Policy], a: Marks, b: Marks
   }
 
   if sheet(syllabus, a, :released) returns one and sheet(syllabus, b, :released) returns other {
-    prove every at in 0..syllabus.size { one[at].work == other[at].work } by {
-      prove every i in 0..one[at].work.size { one[at].work[i] == other[at].work[i] }
-    }
-
-    prove identical(one, other)
+    prove every at in 0..syllabus.size { one[at].work == other[at].work }
   }
 }
 
