@@ -1,16 +1,5 @@
 # Notes
 
-## Open questions about the spec
-
-- **Needed for what?** The spec doesn't say which grade the final exam has to reach. Each course has
-  a `target_grade` (60 unless the teacher sets it), and a request may name another.
-- **What does lateness cost?** Each category has a percentage of the points possible that's taken
-  off for each day. The assistant gives the number of days, so there are no due dates.
-- **May the final exam be dropped?** Here it never is, even in a category that drops a score.
-- **Is there extra credit?** Here there isn't: a score above the points possible is refused, since
-  that's more often a slip of the finger.
-- **How is a grade rounded?** Down, to a hundredth of a percent, so 89.999 doesn't reach 90.
-
 ## Rules that must always hold
 
 1. I never see a score that hasn't been released, or any figure computed from one.
@@ -23,6 +12,12 @@
 
 ## Other rules
 
+- Each course has a `target_grade` (60 unless the teacher sets it), and a request may name another.
+- Each category has a percentage of the points possible that's taken off for each day late. The
+  assistant gives the number of days, so there are no due dates.
+- The final exam is never dropped, even in a category that drops a score.
+- There's no extra credit: a score above the points possible is refused.
+- A grade is rounded down, to a hundredth of a percent, so 89.999 doesn't reach 90.
 - The running grade leaves out work that has no score, and any category in which nothing counts yet.
   The other categories keep their proportions. With nothing that counts, the grade is null.
 - The mark needed on the final leaves out other work that has no score, as the running grade does.
