@@ -1,8 +1,9 @@
 // The mark that a student needs on the final exam to reach a target.
 import json { Json }
-import ./category { Category, Work }
+import ./category { Category, Work, counts, earned_in }
 import ./fairness
 import ./marks { Hundredths, OnTime, Percent, Points, PointsPossible }
+import ./open_work { may_end_as }
 import ./weighting { running_grade }
 
 pub data Needed { points: Points, points_possible: PointsPossible }
@@ -125,4 +126,31 @@ pub fn outlook(categories: [Category], target: Percent) -> Outlook {
   }
 
   :needed(Needed { points: Hundredths.units(enough), points_possible: exam.possible })
+}
+
+// ## What a student can rely on, however the term ends
+
+// An ending has no grade only if nothing in it counts, as when all of the work is excused.
+pub proof fn verdict_stays_true(categories: [Category], target: Percent, ending: [Category]) {
+  require may_end_as(categories, ending)
+
+  spec told = outlook(categories, target)
+  claim if running_grade(ending) is some(grade) and told is :secured { grade >= target }
+  claim if running_grade(ending) is some(grade) and told is :out_of_reach(short) {
+    grade <= short.best_grade < target
+  }
+}
+
+// A late final is judged by what it earns after its penalty.
+pub proof fn needed_mark_decides(categories: [Category], target: Percent, ending: [Category]) {
+  require may_end_as(categories, ending)
+
+  claim if outlook(categories, target) is :needed(needed)
+      and find_final(categories) is some(place) {
+    exam = ending[place.category].work[place.work]
+    earned = earned_in(exam, ending[place.category].late_penalty_per_day)
+    if counts(exam) {
+      running_grade(ending) is some(grade) and (grade >= target) == (earned >= needed.points.units)
+    }
+  }
 }
