@@ -2,13 +2,15 @@
 
 ## Rules that must always hold
 
-1. I never see a score that hasn't been released, or any figure computed from one.
+1. I never see a score that hasn't been released, and nothing that I'm told depends on one.
 2. The score that's dropped is the one whose removal helps me most, and a drop never lowers my grade.
 3. Work that I'm excused from counts in neither my points earned nor my points possible.
 4. Late work loses what the course says and no more, and is never worse than handing nothing in.
 5. Each category counts for its share of my grade, and the shares add up to 100.
-6. If I get the mark that I'm told I need on the final, I reach the target. No lower mark would do.
-7. Only my teacher and my own section's assistants can see or change my scores.
+6. If I get the mark that I'm told is `needed` on the final, I reach the target. No lower mark would do.
+7. If I'm told that the target is secured or out of reach, no marks on my open work and the final can
+   make that false.
+8. Only my teacher and my own section's assistants can see or change my scores.
 
 ## Other rules
 
@@ -20,7 +22,6 @@
 - A grade is rounded down, to a hundredth of a percent, so 89.999 doesn't reach 90.
 - The running grade leaves out work that has no score, and any category in which nothing counts yet.
   The other categories keep their proportions. With nothing that counts, the grade is null.
-- The mark needed on the final leaves out other work that has no score, as the running grade does.
 - A category's only score isn't dropped. Nor is any score, if every allowed drop would hurt, which
   can happen when the final is the worst. A tie drops the assignment that was created first.
 - Penalties come before the drop, and missing work may be dropped.

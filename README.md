@@ -69,12 +69,34 @@ These are under `/courses/:course`, and are 404 to anyone who has no part in tha
 - An assistant reaches only their own sections' students, and a student only themselves.
 - Grades and distributions use released scores. With `?scores=all` they use unreleased ones too,
   which is for the teacher, and for assistants on `/grades`.
-- A grade's `final_exam.status` is `needed` (with `points`), `secured`, `out_of_reach` (with
-  `best_grade`), `already_marked` or `no_final`. `?target=85` replaces the course's target.
+- On `/grades` and `/grades/:account`, `?target=85` replaces the course's target.
 - A list that has `items` takes `?limit=` (up to 100) and `?after=`, which is the last page's `next`.
   Lists of students, scores and grades also take `?section_id=`.
 - A write that's repeated with the same `Idempotency-Key` header is done once, apart from issuing a
   token.
+
+## What a student is told about the final
+
+Work is *open* if it's an assignment, other than the final, that has no score among those that the
+request uses. So an unreleased score is open to a student. A category with no assignments is open too.
+
+A grade's `final_exam.status` is the first of these that fits. Drops apply as usual in each.
+
+| Status | When | With |
+|-|-|-|
+| `no_final`, `already_marked` | There's no final, or it has a score among those used. | |
+| `secured` | Zero on the final and on all open work reaches the target. An empty category counts as 0%. | |
+| `out_of_reach` | Full marks on them fall short. An empty category counts as 100%. | `best_grade`, rounded down |
+| `needed` | No work is open. | `points`, `points_possible` |
+| `estimate` | Some work is open. | `points`, `points_possible` |
+
+`points` is the least mark on the final that reaches the target. An estimate leaves open work out, as
+the running grade does, so it promises nothing. It's 0 if a zero would do, and null if full marks
+wouldn't.
+
+The service can't know of assignments that will be added to a category that already has some, or of
+scores that will be changed. Either can make any of these answers false, as can a change to the
+weights, the drops, the penalties or the points possible.
 
 ## What's proved
 

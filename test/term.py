@@ -29,7 +29,15 @@ def earned(mark, possible, category):
     return max(Fraction(mark.get("points", 0)) - round_down(daily * mark.get("days_late", 0)), 0)
 
 
-def model_grade(assignments, marks):
+def graded(points):
+    return {"status": "graded", "points": points}
+
+
+def is_empty(category, assignments):
+    return all(a["category_id"] != category["id"] for a in assignments)
+
+
+def model_grade(assignments, marks, empty_counts_as=None):
     weights, options = [], []
     for category in CATEGORIES:
         counted = [
@@ -39,6 +47,9 @@ def model_grade(assignments, marks):
             and a["id"] in marks
             and marks[a["id"]]["status"] != "excused"
         ]
+        if is_empty(category, assignments) and empty_counts_as is not None:
+            weights.append(Fraction(category["weight"]))
+            options.append([empty_counts_as])
         if not counted:
             continue
         kept = [counted]
@@ -56,14 +67,20 @@ def model_outlook(assignments, marks, target):
     final = next(a for a in assignments if a["is_final"])
     if final["id"] in marks:
         return {"status": "already_marked"}
-    for hundredths in range(int(final["points_possible"] * 100) + 1):
-        points = Fraction(hundredths, 100)
-        grade = model_grade(assignments, {**marks, final["id"]: {"status": "graded", "points": points}})
-        if grade >= target and points == 0:
-            return {"status": "secured"}
-        if grade >= target:
-            return {"status": "needed", "points": points, "points_possible": final["points_possible"]}
-    return {"status": "out_of_reach", "best_grade": grade}
+    unmarked = [a for a in assignments if a["id"] not in marks]
+    zeros = {a["id"]: graded(0) for a in unmarked}
+    if model_grade(assignments, {**marks, **zeros}, empty_counts_as=0) >= target:
+        return {"status": "secured"}
+    full_marks = {a["id"]: graded(a["points_possible"]) for a in unmarked}
+    best = model_grade(assignments, {**marks, **full_marks}, empty_counts_as=1)
+    if best < target:
+        return {"status": "out_of_reach", "best_grade": best}
+
+    tries = (Fraction(hundredths, 100) for hundredths in range(int(final["points_possible"] * 100) + 1))
+    enough = (p for p in tries if model_grade(assignments, {**marks, final["id"]: graded(p)}) >= target)
+    is_open = unmarked != [final] or any(is_empty(category, assignments) for category in CATEGORIES)
+    status = "estimate" if is_open else "needed"
+    return {"status": status, "points": next(enough, None), "points_possible": final["points_possible"]}
 
 
 def random_mark(assignment):
@@ -80,6 +97,32 @@ def grade_section(section):
         for assignment, mark in student["marks"].items():
             path = f"{course}/assignments/{assignment}/scores/{student['id']}"
             call(section["assistant"], "PUT", path, mark)
+
+
+def compare_with_model():
+    """Checks every student's figures, and returns the kinds of outlook that came up."""
+    outlooks = set()
+    for section, compared in zip(sections, call(head, "GET", f"{course}/distribution")["sections"]):
+        listed = call(section["assistant"], "GET", f"{course}/grades?scores=all")["items"]
+        assert len(listed) == len(section["students"])
+        grades = []
+        for student, summary in zip(section["students"], listed):
+            assert summary["grade"] == model_grade(assignments, student["marks"]), student
+            assert summary["final_exam"] == model_outlook(assignments, student["marks"], 60), student
+
+            seen = {a: mark for a, mark in student["marks"].items() if a in released}
+            target = rng.randint(30, 70)
+            report = call(student["token"], "GET", f"{course}/grades/{student['id']}?target={target}")
+            assert report["grade"] == model_grade(assignments, seen), student
+            assert report["final_exam"] == model_outlook(assignments, seen, target), student
+            outlooks |= {report["final_exam"]["status"], summary["final_exam"]["status"]}
+            grades += [] if report["grade"] is None else [report["grade"]]
+
+        spread = compared["distribution"]
+        assert spread["mean"] == round_down(statistics.mean(grades))
+        assert spread["median"] == round_down(statistics.median(grades))
+        assert (spread["lowest"], spread["highest"]) == (min(grades), max(grades))
+    return outlooks
 
 
 with running():
@@ -102,35 +145,23 @@ with running():
         assistant_id, assistant = add_person("Ada")
         call(teacher, "PUT", f"{course}/sections/{section}/assistants/{assistant_id}")
         sections.append({"assistant": assistant, "students": []})
-        for _ in range(15):
+        for number in range(20):
             student, token = add_person("Sam")
             call(teacher, "PUT", f"{course}/students/{student}", {"section_id": section})
             marks = {a["id"]: random_mark(a) for a in assignments if rng.random() < 0.8}
+            if number >= 15:  # These have only the final left, so nothing is open to their assistant.
+                marks = {a["id"]: random_mark(a) for a in assignments if not a["is_final"]}
             sections[-1]["students"].append({"id": student, "token": token, "marks": marks})
 
     with ThreadPoolExecutor(len(sections)) as pool:
         list(pool.map(grade_section, sections))
 
-    outlooks = set()
-    for section, compared in zip(sections, call(head, "GET", f"{course}/distribution")["sections"]):
-        listed = call(section["assistant"], "GET", f"{course}/grades?scores=all")["items"]
-        assert len(listed) == len(section["students"])
-        grades = []
-        for student, summary in zip(section["students"], listed):
-            assert summary["grade"] == model_grade(assignments, student["marks"]), student
-            assert summary["final_exam"] == model_outlook(assignments, student["marks"], 60), student
+    with_open_work = {"secured", "out_of_reach", "estimate", "already_marked"}
+    assert compare_with_model() == with_open_work | {"needed"}
 
-            seen = {a: mark for a, mark in student["marks"].items() if a in released}
-            target = rng.randint(30, 70)
-            report = call(student["token"], "GET", f"{course}/grades/{student['id']}?target={target}")
-            assert report["grade"] == model_grade(assignments, seen), student
-            assert report["final_exam"] == model_outlook(assignments, seen, target), student
-            outlooks |= {report["final_exam"]["status"], summary["final_exam"]["status"]}
-            grades += [] if report["grade"] is None else [report["grade"]]
-
-        spread = compared["distribution"]
-        assert spread["mean"] == round_down(statistics.mean(grades))
-        assert spread["median"] == round_down(statistics.median(grades))
-        assert (spread["lowest"], spread["highest"]) == (min(grades), max(grades))
-
-    assert outlooks == {"secured", "needed", "out_of_reach", "already_marked"}, outlooks
+    # A category with no assignments is open to everyone.
+    CATEGORIES[0]["weight"] -= 10
+    CATEGORIES.append({"name": "Project", "weight": 10, "drops_one": True, "late_penalty_per_day": 0})
+    saved = call(teacher, "PUT", f"{course}/categories", {"categories": CATEGORIES})
+    CATEGORIES[-1]["id"] = saved["categories"][-1]["id"]
+    assert compare_with_model() == with_open_work

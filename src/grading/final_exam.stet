@@ -3,18 +3,23 @@ import json { Json }
 import ./category { Category, Work, counts, earned_in }
 import ./fairness
 import ./marks { Hundredths, OnTime, Percent, Points, PointsPossible }
-import ./open_work { may_end_as }
+import ./open_work { grade_at, may_end_as }
 import ./weighting { running_grade }
 
 pub data Needed { points: Points, points_possible: PointsPossible }
 pub data OutOfReach { best_grade: Percent }
 
+// The mark that would be needed if open work were left out, or none if full marks wouldn't do.
+pub data Estimate { points: Points?, points_possible: PointsPossible }
+pub Estimate is Json { writes_null = true }
+
 pub type Outlook =
   | no_final
   | already_marked
-  | secured  // Even a zero reaches the target.
-  | needed(Needed)
-  | out_of_reach(OutOfReach)
+  | secured                   // Even a zero on the final and on all open work reaches the target.
+  | out_of_reach(OutOfReach)  // Even full marks on them don't.
+  | needed(Needed)            // No work is open, so the final decides.
+  | estimate(Estimate)
 
 pub Outlook is Json { tag = :member("status") }
 
@@ -83,41 +88,36 @@ pub proof fn more_points_never_hurt(categories: [Category], place: Place, fewer:
   )
 }
 
-// Other work that has no mark yet is left out, as it is from the running grade. This searches and
-// doesn't solve an equation, because the final's mark can change which score is dropped.
-pub fn outlook(categories: [Category], target: Percent) -> Outlook {
-  claim match find_final(categories) {
-    none => result is :no_final
-    some(place) => {
-      exam = categories[place.category].work[place.work]
-      match result {
-        :no_final => false
-        :already_marked => exam.mark is not none
-        :secured => exam.mark is none and grade_with(categories, place, 0) >= target
-        :needed(needed) => exam.mark is none
-          and 0 < needed.points <= exam.possible
-          and needed.points_possible == exam.possible
-          and grade_with(categories, place, needed.points.units) >= target
-          and grade_with(categories, place, needed.points.units - 1) < target
-        :out_of_reach(short) => exam.mark is none
-          and short.best_grade == grade_with(categories, place, exam.possible.units)
-          and short.best_grade < target
-      }
-    }
+// Other work that has no mark yet is left out, as it is from the running grade.
+spec fn is_least_mark(
+  categories: [Category],
+  place: Place,
+  target: Percent,
+  mark: Points?,
+) -> Bool {
+  possible = categories[place.category].work[place.work].possible
+  match mark {
+    none => grade_with(categories, place, possible.units) < target
+    some(points) => points <= possible
+      and grade_with(categories, place, points.units) >= target
+      and (points == 0 or grade_with(categories, place, points.units - 1) < target)
   }
+}
 
-  place = find_final(categories) else return :no_final
-  exam = categories[place.category].work[place.work]
-  if exam.mark is not none { return :already_marked }
-  if grade_with(categories, place, 0) >= target { return :secured }
+// This searches and doesn't solve an equation, because the final's mark can change which score is
+// dropped.
+fn least_mark(categories: [Category], place: Place, target: Percent) -> Points? {
+  proved require is_in(place, categories)
+  claim is_least_mark(categories, place, target, result)
 
-  best_grade = grade_with(categories, place, exam.possible.units)
-  if best_grade < target { return :out_of_reach(OutOfReach { best_grade }) }
+  possible = categories[place.category].work[place.work].possible
+  if grade_with(categories, place, 0) >= target { return 0 }
+  if grade_with(categories, place, possible.units) < target { return none }
 
-  var too_few = 0, enough = exam.possible.units
+  var too_few = 0, enough = possible.units
   while enough - too_few > 1 {
     // The answer is always above `too_few`, and no more than `enough`.
-    invariant 0 <= too_few < enough <= exam.possible.units
+    invariant 0 <= too_few < enough <= possible.units
     invariant grade_with(categories, place, too_few) < target
     invariant grade_with(categories, place, enough) >= target
 
@@ -125,7 +125,60 @@ pub fn outlook(categories: [Category], target: Percent) -> Outlook {
     if grade_with(categories, place, middle) >= target { enough = middle } else { too_few = middle }
   }
 
-  :needed(Needed { points: Hundredths.units(enough), points_possible: exam.possible })
+  Hundredths.units(enough)
+}
+
+// Work is open if it has no mark and isn't the final. So is a category that has no assignments.
+fn has_open_work(categories: [Category], final: Place) -> Bool {
+  for at, each in categories {
+    if each.work.is_empty() { return true }
+    for position, work in each.work {
+      if work.mark is none and final != Place { category: at, work: position } { return true }
+    }
+  }
+
+  false
+}
+
+pub fn outlook(categories: [Category], target: Percent) -> Outlook {
+  claim match find_final(categories) {
+    none => result is :no_final
+    some(place) => {
+      exam = categories[place.category].work[place.work]
+      if exam.mark is not none {
+        result is :already_marked
+      } else if grade_at(categories, :zero) >= target {
+        result is :secured
+      } else if grade_at(categories, :full_marks) < target {
+        result is :out_of_reach(short) and short.best_grade == grade_at(categories, :full_marks)
+      } else if has_open_work(categories, place) {
+        result is :estimate(estimate)
+          and estimate.points_possible == exam.possible
+          and is_least_mark(categories, place, target, estimate.points)
+      } else {
+        result is :needed(needed)
+          and needed.points > 0
+          and needed.points_possible == exam.possible
+          and is_least_mark(categories, place, target, needed.points)
+      }
+    }
+  }
+
+  place = find_final(categories) else return :no_final
+  exam = categories[place.category].work[place.work]
+  if exam.mark is not none { return :already_marked }
+  if grade_at(categories, :zero) >= target { return :secured }
+
+  best_grade = grade_at(categories, :full_marks)
+  if best_grade < target { return :out_of_reach(OutOfReach { best_grade }) }
+
+  least = least_mark(categories, place, target)
+  if has_open_work(categories, place) {
+    return :estimate(Estimate { points: least, points_possible: exam.possible })
+  }
+
+  points = least else panic("with no open work, full marks on the final give the best grade")
+  :needed(Needed { points, points_possible: exam.possible })
 }
 
 // ## What a student can rely on, however the term ends

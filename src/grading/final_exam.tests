@@ -4,6 +4,10 @@ fn needs(points: Points, points_possible: PointsPossible) -> Outlook {
   :needed(Needed { points, points_possible })
 }
 
+fn estimates(points: Points?, points_possible: PointsPossible) -> Outlook {
+  :estimate(Estimate { points, points_possible })
+}
+
 fn course_with(exam: Work) -> List<Category> {
   [keeping([scored(80, 100)], 60), keeping([as_final(exam)], 40)]
 }
@@ -34,6 +38,21 @@ test "the final's mark can change which score is dropped" {
   expect outlook(exams, 90) == needs(99, 100)  // (0 + 99) / 110, without the 60/100
 }
 
-test "a student who has no marks needs the target itself" {
-  expect outlook([keeping([], 60), keeping([as_final(marked(none, 50))], 40)], 70) == needs(35, 50)
+test "a student who has no marks is given the target itself as an estimate" {
+  course = [keeping([], 60), keeping([as_final(marked(none, 50))], 40)]
+  expect outlook(course, 70) == estimates(35, 50)
+  expect outlook(course, 100) == estimates(50, 50)
+  expect outlook(course, 0) == :secured
+}
+
+test "a category whose work is all excused is left out, and isn't open" {
+  course = [keeping([marked(:excused, 10)], 60), keeping([as_final(marked(none, 50))], 40)]
+  expect outlook(course, 70) == needs(35, 50)
+}
+
+test "work beside the final can be open, and changes which score is dropped" {
+  exams = [dropping([scored(60, 100), marked(none, 100), as_final(marked(none, 100))])]
+  expect outlook(exams, 30) == :secured  // (60 + 0) / 200, without the open work's zero
+  expect outlook(exams, 30.01) == estimates(0.02, 100)
+  expect outlook(exams, 100) == estimates(100, 100)  // The 60 is dropped.
 }

@@ -1,5 +1,10 @@
 // Work that has no mark yet, and the ways that the term can still end.
 import ./category { Category, Work }
+import ./marks { OnTime, Percent, Points }
+import ./weighting { running_grade }
+
+// What all of the work that has no mark gets, in the worst ending or the best.
+pub type Extreme = zero | full_marks
 
 // ## The rules, for claims
 
@@ -22,4 +27,50 @@ spec fn category_may_become(now: Category, later: Category) -> Bool {
 
 pub spec fn may_end_as(now: [Category], ending: [Category]) -> Bool {
   ending.size == now.size and every at in 0..now.size { category_may_become(now[at], ending[at]) }
+}
+
+// Every piece of work has a mark, and each new one is that extreme's, on time.
+spec fn is_finished_at(now: Category, later: Category, extreme: Extreme) -> Bool {
+  category_may_become(now, later) and later.work.size > 0 and every at, work in later.work {
+    (at < now.work.size and now.work[at].mark is not none)
+      or (work.mark is some(:graded(on_time))
+        and on_time.points.units == if extreme is :zero { 0 } else { work.possible.units })
+  }
+}
+
+// ## The worst ending and the best
+
+fn finish_work(work: Work, extreme: Extreme) -> Work {
+  if work.mark is not none { return work }
+  points: Points = match extreme {
+    :zero => 0
+    :full_marks => work.possible
+  }
+
+  Work { ..work, mark: :graded(OnTime { points }) }
+}
+
+// One assignment stands for all that an empty category will get, so that it ends at 0% or 100%.
+const stand_in = Work { assignment_id: 0, possible: 1 }
+
+fn finish_category(now: Category, extreme: Extreme) -> Category {
+  claim is_finished_at(now, result, extreme)
+
+  if now.work.is_empty() {
+    return Category { ..now, work: [finish_work(stand_in, extreme)] }
+  }
+
+  Category { ..now, work: now.work.map(work => finish_work(work, extreme)) }
+}
+
+pub fn finish(categories: [Category], extreme: Extreme) -> List<Category> {
+  claim result.size == categories.size
+  claim every at in 0..categories.size { is_finished_at(categories[at], result[at], extreme) }
+
+  categories.map(each => finish_category(each, extreme))
+}
+
+// The caller has a final with no mark, so there's always some work that counts.
+pub fn grade_at(categories: [Category], extreme: Extreme) -> Percent {
+  running_grade(finish(categories, extreme)) else panic("the final counts")
 }

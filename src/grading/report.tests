@@ -40,7 +40,7 @@ test "an unreleased score doesn't take the drop, or show that the final has been
 
   students = report(syllabus, entered, :released, 90)
   expect students.grade?.text() == "80.00" and students.categories[0].work[0].is_dropped
-  expect students.final_exam is :needed(needed) and needed.points == 10
+  expect students.final_exam is :estimate(estimate) and estimate.points == 10
 
   teachers = report(syllabus, entered, :all, 90)
   expect teachers.grade?.text() == "70.00" and teachers.categories[0].work[2].is_dropped
