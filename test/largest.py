@@ -53,6 +53,12 @@ with running():
     listed = timed(teacher, "GET", f"{course}/grades?target={float(report['grade'])}")["items"]
     assert len(listed) == 100 and listed[0]["final_exam"]["status"] == "needed"
 
+    # A score that's withheld is open, so the same search gives an estimate.
+    call(teacher, "DELETE", f"{course}/assignments/1/release")
+    report = timed(teacher, "GET", f"{course}/grades/4")
+    listed = timed(teacher, "GET", f"{course}/grades?target={float(report['grade'])}")["items"]
+    assert listed[0]["final_exam"]["status"] == "estimate" and listed[0]["final_exam"]["points"] > 0
+
     for route in ["assignments", "sections", "students", "assignments/1/scores"]:
         timed(teacher, "GET", f"{course}/{route}")
     timed(teacher, "PATCH", f"{course}/assignments/1", {"points_possible": 99999})
