@@ -110,8 +110,13 @@ These are about the arithmetic in src/grading, for every input on which it retur
   dropped would help the category's percentage more, and a drop never lowers it.
 - The running grade is the exact weighted mean of the categories that have work that counts, rounded
   down to a hundredth. A higher score never lowers it.
-- The mark needed on the final reaches the target, and no lower mark does. A target is called
-  secured only if a zero reaches it, and out of reach only if full marks don't.
+- `final_exam` is the first status in the table above that fits, with the figures that it describes.
+- A target that's `secured` is reached however the term ends, and one that's `out_of_reach` isn't:
+  no ending beats `best_grade`. In an ending, the final and each piece of open work may get any mark,
+  be late, missing or excused, or stay unmarked, and an empty category may get any assignments. An
+  ending in which no work counts at all has no grade, and isn't covered.
+- A student who's told a mark is `needed` reaches the target just when their final earns that mark or
+  more, after any late penalty.
 - A report of released scores is the same whatever the unreleased scores are.
 
 ## What's checked as it runs

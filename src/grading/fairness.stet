@@ -2,7 +2,7 @@
 // marks.
 import ./category { Category, Tally, Work, counts, earned_in, is_at_least, possible_in }
 import ./marks { Percent }
-import ./weighting { Share, counted_weight, denominator, numerator, reaches }
+import ./weighting { Share, counted_weight, denominator, numerator, weighted_mean }
 
 // ## One category
 
@@ -148,11 +148,13 @@ proof fn surplus_never_falls(worse: [Share], better: [Share], hundredths: Int) {
   )
 }
 
-pub proof fn mean_never_falls(worse: [Share], better: [Share], hundredths: Int) {
-  require shares_improve(worse, better), 0 <= hundredths <= 10_000, reaches(worse, hundredths)
-  claim reaches(better, hundredths)
+pub proof fn mean_never_falls(worse: [Share], better: [Share]) {
+  require shares_improve(worse, better)
+  claim if weighted_mean(worse) is some(before) and weighted_mean(better) is some(after) {
+    after >= before
+  }
 
-  surplus_never_falls(worse, better, hundredths)
+  if weighted_mean(worse) is some(before) { surplus_never_falls(worse, better, before.units) }
 }
 
 // ## Better scores on the same work
@@ -184,7 +186,5 @@ pub proof fn grade_never_falls(worse: [Category], better: [Category]) {
     category_never_falls(worse[at], better[at])
   }
 
-  if weighting.running_grade(worse) is some(before) {
-    mean_never_falls(weighting.shares_of(worse), weighting.shares_of(better), before.units)
-  }
+  mean_never_falls(weighting.shares_of(worse), weighting.shares_of(better))
 }

@@ -88,7 +88,8 @@ pub proof fn more_points_never_hurt(categories: [Category], place: Place, fewer:
   )
 }
 
-// Other work that has no mark yet is left out, as it is from the running grade.
+// Other work that has no mark yet is left out, as it is from the running grade. A proof can only
+// use the lower mark's grade if it knows that the call returns.
 spec fn is_least_mark(
   categories: [Category],
   place: Place,
@@ -100,7 +101,9 @@ spec fn is_least_mark(
     none => grade_with(categories, place, possible.units) < target
     some(points) => points <= possible
       and grade_with(categories, place, points.units) >= target
-      and (points == 0 or grade_with(categories, place, points.units - 1) < target)
+      and (points == 0
+        or (grade_with(categories, place, points.units - 1) returns _
+          and grade_with(categories, place, points.units - 1) < target))
   }
 }
 
@@ -118,7 +121,8 @@ fn least_mark(categories: [Category], place: Place, target: Percent) -> Points? 
   while enough - too_few > 1 {
     // The answer is always above `too_few`, and no more than `enough`.
     invariant 0 <= too_few < enough <= possible.units
-    invariant grade_with(categories, place, too_few) < target
+    invariant grade_with(categories, place, too_few) returns _
+      and grade_with(categories, place, too_few) < target
     invariant grade_with(categories, place, enough) >= target
 
     middle = (too_few + enough) / 2
@@ -130,14 +134,28 @@ fn least_mark(categories: [Category], place: Place, target: Percent) -> Points? 
 
 // Work is open if it has no mark and isn't the final. So is a category that has no assignments.
 fn has_open_work(categories: [Category], final: Place) -> Bool {
-  for at, each in categories {
-    if each.work.is_empty() { return true }
-    for position, work in each.work {
-      if work.mark is none and final != Place { category: at, work: position } { return true }
+  any at, each in categories {
+    each.work.is_empty() or any position, work in each.work {
+      work.mark is none and (at != final.category or position != final.work)
     }
   }
+}
 
-  false
+// With no open work, the final's mark is all that an ending can vary.
+proof fn final_decides(categories: [Category], place: Place, ending: [Category], hundredths: Int) {
+  require can_score(categories, place, hundredths), not has_open_work(categories, place)
+  require may_end_as(categories, ending), counts(ending[place.category].work[place.work])
+
+  spec later = ending[place.category]
+  spec earned = earned_in(later.work[place.work], later.late_penalty_per_day)
+  spec level = grade_with(categories, place, hundredths)
+  claim running_grade(ending) is some(grade)
+    and (earned < hundredths or grade >= level)
+    and (earned > hundredths or grade <= level)
+
+  trial = with_score(categories, place, hundredths)
+  if earned >= hundredths { fairness.grade_never_falls(trial, ending) }
+  if earned <= hundredths { fairness.grade_never_falls(ending, trial) }
 }
 
 pub fn outlook(categories: [Category], target: Percent) -> Outlook {
@@ -177,6 +195,16 @@ pub fn outlook(categories: [Category], target: Percent) -> Outlook {
     return :estimate(Estimate { points: least, points_possible: exam.possible })
   }
 
+  // The worst ending and the best now differ only in the final, so the least mark is between them.
+  proof final_decides(categories, place, open_work.finish(categories, :zero), 0)
+  proof final_decides(
+    categories,
+    place,
+    open_work.finish(categories, :full_marks),
+    exam.possible.units,
+  )
+
+  prove least is not none  // So the panic can't be reached.
   points = least else panic("with no open work, full marks on the final give the best grade")
   :needed(Needed { points, points_possible: exam.possible })
 }
@@ -192,6 +220,8 @@ pub proof fn verdict_stays_true(categories: [Category], target: Percent, ending:
   claim if running_grade(ending) is some(grade) and told is :out_of_reach(short) {
     grade <= short.best_grade < target
   }
+
+  open_work.grade_is_between(categories, ending)
 }
 
 // A late final is judged by what it earns after its penalty.
@@ -203,7 +233,16 @@ pub proof fn needed_mark_decides(categories: [Category], target: Percent, ending
     exam = ending[place.category].work[place.work]
     earned = earned_in(exam, ending[place.category].late_penalty_per_day)
     if counts(exam) {
-      running_grade(ending) is some(grade) and (grade >= target) == (earned >= needed.points.units)
+      if running_grade(ending) returns ended {
+        ended is some(grade) and (grade >= target) == (earned >= needed.points.units)
+      }
     }
+  }
+
+  :needed(needed) = outlook(categories, target) else return
+  place = find_final(categories) else return
+  if counts(ending[place.category].work[place.work]) {
+    final_decides(categories, place, ending, needed.points.units)
+    final_decides(categories, place, ending, needed.points.units - 1)
   }
 }

@@ -1,7 +1,8 @@
 // Work that has no mark yet, and the ways that the term can still end.
 import ./category { Category, Work }
+import ./fairness { is_no_worse }
 import ./marks { OnTime, Percent, Points }
-import ./weighting { running_grade }
+import ./weighting { running_grade, shares_of }
 
 // What all of the work that has no mark gets, in the worst ending or the best.
 pub type Extreme = zero | full_marks
@@ -31,11 +32,13 @@ pub spec fn may_end_as(now: [Category], ending: [Category]) -> Bool {
 
 // Every piece of work has a mark, and each new one is that extreme's, on time.
 spec fn is_finished_at(now: Category, later: Category, extreme: Extreme) -> Bool {
-  category_may_become(now, later) and later.work.size > 0 and every at, work in later.work {
-    (at < now.work.size and now.work[at].mark is not none)
-      or (work.mark is some(:graded(on_time))
-        and on_time.points.units == if extreme is :zero { 0 } else { work.possible.units })
-  }
+  category_may_become(now, later)
+    and later.work.size == max(now.work.size, 1)
+    and every at, work in later.work {
+      (at < now.work.size and now.work[at].mark is not none)
+        or (work.mark is some(:graded(on_time))
+          and on_time.points.units == if extreme is :zero { 0 } else { work.possible.units })
+    }
 }
 
 // ## The worst ending and the best
@@ -73,4 +76,47 @@ pub fn finish(categories: [Category], extreme: Extreme) -> List<Category> {
 // The caller has a final with no mark, so there's always some work that counts.
 pub fn grade_at(categories: [Category], extreme: Extreme) -> Percent {
   running_grade(finish(categories, extreme)) else panic("the final counts")
+}
+
+// ## Every ending lies between those two
+
+proof fn category_is_between(now: Category, later: Category, worst: Category, best: Category) {
+  require category_may_become(now, later)
+  require is_finished_at(now, worst, :zero), is_finished_at(now, best, :full_marks)
+  claim is_no_worse(later.standing().tally, worst.standing().tally)
+  claim is_no_worse(best.standing().tally, later.standing().tally)
+
+  if now.work.size > 0 {
+    fairness.category_never_falls(worst, later)
+    fairness.category_never_falls(later, best)
+  }
+}
+
+pub proof fn grade_is_between(now: [Category], ending: [Category]) {
+  require may_end_as(now, ending)
+
+  claim if running_grade(ending) returns some(grade) {
+    if grade_at(now, :zero) returns lowest { grade >= lowest }
+  }
+
+  claim if running_grade(ending) returns some(grade) {
+    if grade_at(now, :full_marks) returns highest { grade <= highest }
+  }
+
+  worst = finish(now, :zero)
+  best = finish(now, :full_marks)
+  prove every at in 0..now.size {
+    is_no_worse(ending[at].standing().tally, worst[at].standing().tally)
+  } by {
+    category_is_between(now[at], ending[at], worst[at], best[at])
+  }
+
+  prove every at in 0..now.size {
+    is_no_worse(best[at].standing().tally, ending[at].standing().tally)
+  } by {
+    category_is_between(now[at], ending[at], worst[at], best[at])
+  }
+
+  fairness.mean_never_falls(shares_of(worst), shares_of(ending))
+  fairness.mean_never_falls(shares_of(ending), shares_of(best))
 }
