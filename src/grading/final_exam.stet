@@ -242,7 +242,10 @@ pub proof fn needed_mark_decides(categories: [Category], target: Percent, ending
   :needed(needed) = outlook(categories, target) else return
   place = find_final(categories) else return
   if counts(ending[place.category].work[place.work]) {
+    // That mark or more reaches the target.
     final_decides(categories, place, ending, needed.points.units)
+
+    // A hundredth less, or anything lower, falls short.
     final_decides(categories, place, ending, needed.points.units - 1)
   }
 }
