@@ -9,7 +9,7 @@ import ./school { Course, Person, excused, graded, late, missing, open_course, w
 with scenarios
 with keys.Keys, KeyChecks = school.test_keys()
 
-// Every route that reads a course, and each way of asking it.
+// These try a few reads after every kind of mark. secrecy.tests tries all the routes, headers too.
 fn all_seen_by(person: Person, course: Course, student: Person, assignment: Str) -> List<Text> {
   var seen = List<Text>()
   for route in ["", "/categories", "/sections", "/students", "/assignments"] {
