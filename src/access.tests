@@ -62,6 +62,80 @@ test "no reply tells a classmate or another section's assistant what a student s
   })
 }
 
+// ## The rows that a statement can reach
+// Today's handlers also look the student up and hide unreleased scores, so no reply would show a
+// slip in these rules. A new handler may rely on them alone.
+
+const no_parts = Parts { teaches: false, assists: false, studies: false, heads: false }
+
+fn in_first_course(person: Person, parts: Parts) -> Participant {
+  Participant { course_id: 1, account_id: person.id, parts }
+}
+
+// Each score in these scenes has different points, which serve as its name.
+fn points_in(rows: sql.Rows<Scores>) -> List<Int> {
+  with db.Pool = db.new_pool(), db.Db = test_db.of_scene() {
+    db.all<Int>("select points::bigint from {rows} order by points")
+  }
+}
+
+test "a statement reaches only the scores that its caller may see" {
+  with_server(() => {
+    (course, other) = (open_course(), open_course("Biology"))
+    (monday, friday) = (course.open_section("Monday"), course.open_section("Friday"))
+    (sam, sue) = (course.add_student("Sam", monday), course.add_student("Sue", monday))
+    sol = course.add_student("Sol", friday)
+    (quiz, draft) = (course.assign(course.quizzes, 100), course.assign(course.quizzes, 100))
+    course.release(quiz)
+    for (student, points) in [(sam, 1), (sue, 2), (sol, 3)] {
+      expect course.tess.enter(quiz, student, graded(points)).status() == 204
+      expect course.tess.enter(draft, student, graded(points + 10)).status() == 204
+    }
+
+    lab = other.assign(other.quizzes, 100)
+    other.release(lab)
+    expect other.place(sam, other.open_section("Lab")).status() == 204
+    expect other.tess.enter(lab, sam, graded(99)).status() == 204
+
+    student = in_first_course(sam, Parts { ..no_parts, studies: true })
+    expect points_in(student.scores()) == [1]
+
+    assistant = in_first_course(monday.assistant, Parts { ..no_parts, assists: true })
+    expect points_in(assistant.scores()) == [1, 2, 11, 12]
+    expect points_in(Grader { participant: assistant }.scores().read_only()) == [1, 2, 11, 12]
+
+    teacher = in_first_course(course.tess, Parts { ..no_parts, teaches: true })
+    expect points_in(teacher.scores()) == [1, 2, 3, 11, 12, 13]
+    expect points_in(Reviewer { participant: teacher }.scores(:all)) == [1, 2, 3, 11, 12, 13]
+
+    head = in_first_course(course.hana, Parts { ..no_parts, heads: true })
+    expect head.scores() fails error.Error { status: 403, .. }
+    expect points_in(Reviewer { participant: head }.scores(:released)) == [1, 2, 3]
+    expect Reviewer { participant: head }.scores(:all) fails error.Error { status: 403, .. }
+  })
+}
+
+fn add_zero(grader: Grader, student: Person) -> sql.Statement {
+  """
+    insert into {grader.scores()} (course_id, assignment_id, points_possible, student_id, status, points)
+    values (1, 1, 10, {student.id}, 'graded', 0)
+    """
+}
+
+test "an assistant's statement can't add a score outside their section" {
+  with_server(() => {
+    course = open_course()
+    (monday, friday) = (course.open_section("Monday"), course.open_section("Friday"))
+    (sam, sol) = (course.add_student("Sam", monday), course.add_student("Sol", friday))
+    _ = course.assign(course.quizzes, 10)
+
+    assistant = in_first_course(monday.assistant, Parts { ..no_parts, assists: true })
+    expect school.database_refuses(add_zero(Grader { participant: assistant }, sol))
+    expect not school.database_refuses(add_zero(Grader { participant: assistant }, sam))
+    expect test_db.rows("select student_id from score") == [["{sam.id}"]]
+  })
+}
+
 // ## Tests that find each route by themselves, including any that's added later
 
 fn set_up_course(name: Str) -> Customer {
