@@ -75,13 +75,26 @@ pub data Section { id: Int, assistant: Person }
 pub fn Course.open_section(self, name: Str) -> Section {
   id = @tess.client.post("{@path}/sections", json.object().put("name", name).finish()).int_at("id")
   assistant = add_person("{name} assistant")
-  expect @tess.client.put("{@path}/sections/{id}/assistants/{assistant.id}", "").status() == 204
-  Section { id, assistant }
+  section = Section { id, assistant }
+  expect @appoint(assistant, section).status() == 204
+  section
+}
+
+pub fn Course.appoint(self, assistant: Person, section: Section) -> Reply {
+  @tess.client.put("{@path}/sections/{section.id}/assistants/{assistant.id}", "")
+}
+
+pub fn Course.dismiss(self, assistant: Person, section: Section) -> Reply {
+  @tess.client.delete("{@path}/sections/{section.id}/assistants/{assistant.id}")
 }
 
 pub fn Course.place(self, student: Person, section: Section) -> Reply {
   body = json.object().put("section_id", section.id).finish()
   @tess.client.put("{@path}/students/{student.id}", body)
+}
+
+pub fn Course.withdraw(self, student: Person) -> Reply {
+  @tess.client.delete("{@path}/students/{student.id}")
 }
 
 pub fn Course.add_student(self, name: Str, section: Section) -> Person {
