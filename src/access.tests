@@ -140,15 +140,16 @@ test "an assistant's statement can't add a score outside their section" {
 
 fn set_up_course(name: Str) -> Customer {
   course = open_course(name)
-  (monday, _) = (course.open_section("{name} Monday"), course.open_section("{name} Friday"))
+  (monday, friday) = (course.open_section("{name} Monday"), course.open_section("{name} Friday"))
   (ada, sam) = (monday.assistant, course.add_student("{name} Sam", monday))
-  _ = course.add_student("{name} Sue", monday)
+  sue = course.add_student("{name} Sue", monday)
   (essay, _) = (course.assign(course.homework, 10), course.assign(course.exams, 10, true))
   _ = ada.enter(essay, sam, graded(6))
   course.release(essay)
 
   (tess, hana) = (course.tess.client, course.hana.client)
   _ = tess.put("{course.path}/categories", tess.get("{course.path}/categories").body)
+  fridays_post = "{course.path}/sections/{friday.id}/assistants/{friday.assistant.id}"
   Customer {
     people: [tess, ada.client, hana, sam.client],
     refused: [
@@ -161,6 +162,10 @@ fn set_up_course(name: Str) -> Customer {
       ([ada.client], "select * from category"),
       ([ada.client], "select * from enrollment"),
       ([ada.client], "select * from assistant"),
+    ],
+    leavers: [
+      (sue.client, tess.new_request("DELETE", "{course.path}/students/{sue.id}", "")),
+      (friday.assistant.client, tess.new_request("DELETE", fridays_post, "")),
     ],
   }
 }
@@ -183,6 +188,9 @@ test "each route keeps courses apart" {
       :shared_input("POST /courses", "department_id"),
       :shared_input("PUT /courses/:course/students/:student", "student"),
       :shared_input("PUT /courses/:course/sections/:section/assistants/:assistant", "assistant"),
+
+      // Someone who leaves a course keeps their account.
+      :outlives_removal("GET /me"),
     ],
     read_rows: test_db.rows,
   )
