@@ -51,3 +51,32 @@ test "students, assistants and other heads can't compare sections" {
     expect other.hana.client.get("{other.path}/distribution").status() == 404
   })
 }
+
+test "a withdrawn student is in no figure, and one who moves is counted in their new section" {
+  with_server(() => {
+    course = open_course()
+    (monday, friday) = (course.open_section("Monday"), course.open_section("Friday"))
+    (sam, sue) = (course.add_student("Sam", monday), course.add_student("Sue", monday))
+    quiz = course.assign(course.quizzes, 100)
+    course.release(quiz)
+    expect course.tess.enter(quiz, sue, graded(80)).status() == 204
+
+    // Sam is enrolled before Sue, so that his scores could be taken for hers.
+    (hana, path) = (course.hana.client, "{course.path}/distribution")
+    expect course.tess.enter(quiz, sam, graded(20)).status() == 204
+    expect hana.get(path).json_at("course.mean") == "50.00"
+
+    expect course.withdraw(sam).status() == 204
+    only_sue = json.encode(summarize([80]))
+    for shown in [hana.get(path), course.tess.client.get("{path}?scores=all")] {
+      expect shown.json_at("course") == only_sue
+      expect shown.json_at("sections.0.distribution") == only_sue
+    }
+
+    expect course.place(sam, friday).status() == 204
+    moved = hana.get(path)
+    expect moved.json_at("course") == json.encode(summarize([20, 80]))
+    expect moved.json_at("sections.0.distribution") == only_sue
+    expect moved.json_at("sections.1.distribution") == json.encode(summarize([20]))
+  })
+}

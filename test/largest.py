@@ -6,7 +6,8 @@ import time
 import urllib.error
 from concurrent.futures import ThreadPoolExecutor
 
-from service import add_person, call, open_course, running
+from figures import check_comparison
+from service import add_person, all_items, call, open_course, running
 
 # Sending 1.5 million scores one at a time would take too long, so they go in by SQL.
 FILL = """
@@ -46,6 +47,7 @@ with running():
     compared = timed(head, "GET", f"{course}/distribution")
     assert len(compared["sections"]) == 500
     assert sum(band["students"] for band in compared["course"]["bands"]) == 5000
+    check_comparison(compared, all_items(teacher, f"{course}/grades?target=0"))
 
     # A target just above the running grade makes the server search for the mark needed.
     report = timed(teacher, "GET", f"{course}/grades/4")

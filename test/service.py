@@ -23,6 +23,16 @@ def call(token, method, path, body=None):
         return json.loads(reply.read() or "null", parse_float=Fraction)
 
 
+def all_items(token, path):
+    """Returns the items on every page of a list. `path` has to have a query string."""
+    page = call(token, "GET", path)
+    items = page["items"]
+    while page.get("next") is not None:
+        page = call(token, "GET", f"{path}&after={page['next']}")
+        items += page["items"]
+    return items
+
+
 def add_person(name, role="member"):
     """Returns their id and their token."""
     account = call(ADMIN, "POST", "/accounts", {"name": name, "role": role})["id"]

@@ -4,12 +4,11 @@
 The model uses exact fractions, tries every combination of drops, and tries every mark on the final.
 """
 import itertools
-import math
 import random
-import statistics
 from concurrent.futures import ThreadPoolExecutor
 from fractions import Fraction
 
+from figures import check_comparison, round_down
 from service import add_person, call, open_course, running
 
 rng = random.Random(1)
@@ -18,10 +17,6 @@ CATEGORIES = [
     {"name": "Quizzes", "weight": 22.5, "drops_one": False, "late_penalty_per_day": 33},
     {"name": "Exams", "weight": 50, "drops_one": True, "late_penalty_per_day": 0},
 ]
-
-
-def round_down(number):
-    return Fraction(math.floor(number * 100), 100)
 
 
 def earned(mark, possible, category):
@@ -99,29 +94,47 @@ def grade_section(section):
             call(section["assistant"], "PUT", path, mark)
 
 
+def released_marks(student):
+    return {a: mark for a, mark in student["marks"].items() if a in released}
+
+
+def compare_distributions():
+    for token, query, marks_of in [(head, "", released_marks), (teacher, "?scores=all", lambda s: s["marks"])]:
+        students = [
+            {"section_id": section["id"], "grade": model_grade(assignments, marks_of(student))}
+            for section in sections
+            for student in section["students"]
+        ]
+        check_comparison(call(token, "GET", f"{course}/distribution{query}"), students)
+
+
+def add_student(section, marks):
+    student, token = add_person("Sam")
+    call(teacher, "PUT", f"{course}/students/{student}", {"section_id": section["id"]})
+    section["students"].append({"id": student, "token": token, "marks": marks})
+
+
+def random_marks():
+    return {a["id"]: random_mark(a) for a in assignments if rng.random() < 0.8}
+
+
 def compare_with_model():
     """Checks every student's figures, and returns the kinds of outlook that came up."""
     outlooks = set()
-    for section, compared in zip(sections, call(head, "GET", f"{course}/distribution")["sections"]):
+    for section in sections:
         listed = call(section["assistant"], "GET", f"{course}/grades?scores=all")["items"]
         assert len(listed) == len(section["students"])
-        grades = []
         for student, summary in zip(section["students"], listed):
             assert summary["grade"] == model_grade(assignments, student["marks"]), student
             assert summary["final_exam"] == model_outlook(assignments, student["marks"], 60), student
 
-            seen = {a: mark for a, mark in student["marks"].items() if a in released}
+            seen = released_marks(student)
             target = rng.randint(30, 70)
             report = call(student["token"], "GET", f"{course}/grades/{student['id']}?target={target}")
             assert report["grade"] == model_grade(assignments, seen), student
             assert report["final_exam"] == model_outlook(assignments, seen, target), student
             outlooks |= {report["final_exam"]["status"], summary["final_exam"]["status"]}
-            grades += [] if report["grade"] is None else [report["grade"]]
-
-        spread = compared["distribution"]
-        assert spread["mean"] == round_down(statistics.mean(grades))
-        assert spread["median"] == round_down(statistics.median(grades))
-        assert (spread["lowest"], spread["highest"]) == (min(grades), max(grades))
+    compare_distributions()
     return outlooks
 
 
@@ -144,14 +157,12 @@ with running():
         section = call(teacher, "POST", f"{course}/sections", {"name": name})["id"]
         assistant_id, assistant = add_person("Ada")
         call(teacher, "PUT", f"{course}/sections/{section}/assistants/{assistant_id}")
-        sections.append({"assistant": assistant, "students": []})
+        sections.append({"id": section, "assistant": assistant, "students": []})
         for number in range(20):
-            student, token = add_person("Sam")
-            call(teacher, "PUT", f"{course}/students/{student}", {"section_id": section})
-            marks = {a["id"]: random_mark(a) for a in assignments if rng.random() < 0.8}
+            marks = random_marks()
             if number >= 15:  # These have only the final left, so nothing is open to their assistant.
                 marks = {a["id"]: random_mark(a) for a in assignments if not a["is_final"]}
-            sections[-1]["students"].append({"id": student, "token": token, "marks": marks})
+            add_student(sections[-1], marks)
 
     with ThreadPoolExecutor(len(sections)) as pool:
         list(pool.map(grade_section, sections))
@@ -165,3 +176,16 @@ with running():
     saved = call(teacher, "PUT", f"{course}/categories", {"categories": CATEGORIES})
     CATEGORIES[-1]["id"] = saved["categories"][-1]["id"]
     assert compare_with_model() == with_open_work
+
+    # The server reads 100 students at a time. These fill a third batch, and mix the sections in each.
+    for number in range(125):
+        add_student(rng.choice(sections), {} if number % 25 == 0 else random_marks())
+    with ThreadPoolExecutor(len(sections)) as pool:
+        list(pool.map(grade_section, sections))
+    compare_distributions()
+
+    # Withdrawing them one by one passes through 201, 200 and 199, and shifts the batches each time.
+    for section in sections + sections[:2]:
+        leaver = section["students"].pop(rng.randrange(20))
+        call(teacher, "DELETE", f"{course}/students/{leaver['id']}")
+        compare_distributions()
