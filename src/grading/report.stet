@@ -1,9 +1,9 @@
 // A student's grade report, from the course's syllabus and their marks.
 import json { Json }
-import ./category { Category, Weight, Work }
+import ./category { Category, Weight, Work, counts, earned_in, possible_in }
 import ./final_exam { Outlook }
 import ./marks { Hundredths, Mark, Percent, Points, PointsPossible }
-import ./weighting { running_grade }
+import ./weighting { Share, is_percentage, running_grade, weighted_mean }
 
 pub data Assignment {
   id: Int,
@@ -118,7 +118,104 @@ pub Line is Json { writes_null = true }
 pub Subtotal is Json { writes_null = true }
 pub Report is Json { writes_null = true }
 
+// ## What a report shows, for claims
+
+spec fn shows_work(line: Line, work: Work, title: Text, penalty_per_day: Percent) -> Bool {
+  line.assignment_id == work.assignment_id
+    and line.title == title
+    and line.points_possible == work.possible
+    and line.score == work.mark
+    and match line.earned {
+      none => not counts(work)
+      some(points) => counts(work) and points.units == earned_in(work, penalty_per_day)
+    }
+}
+
+spec fn shows_category(shown: Subtotal, policy: Policy, filled: Category) -> Bool {
+  standing = filled.standing()
+  shown.category_id == policy.id
+    and shown.name == policy.name
+    and shown.weight == policy.weight
+    and shown.earned.units == standing.tally.earned
+    and shown.possible.units == standing.tally.possible
+    and is_percentage(shown.percent, shown.earned.units, shown.possible.units)
+    and shown.work.size == policy.assignments.size
+    and shown.work.size == filled.work.size
+    and every at, line in shown.work {
+      shows_work(line, filled.work[at], policy.assignments[at].title, filled.late_penalty_per_day)
+        and line.is_dropped == (standing.dropped == at)
+    }
+}
+
+spec fn shows_sheet(
+  shown: Report,
+  syllabus: [Policy],
+  filled: [Category],
+  view: View,
+  target: Percent,
+) -> Bool {
+  shown.scores == view
+    and shown.target == target
+    and shown.grade == running_grade(filled)
+    and shown.final_exam == final_exam.outlook(filled, target)
+    and shown.categories.size == syllabus.size
+    and filled.size == syllabus.size
+    and every at in 0..syllabus.size {
+      shows_category(shown.categories[at], syllabus[at], filled[at])
+    }
+}
+
+// ## What a student can check from the report alone
+
+// Work that's excused, has no score or is dropped is in neither total.
+spec fn earned_on(line: Line) -> Int {
+  if line.earned is some(points) and not line.is_dropped { points.units } else { 0 }
+}
+
+spec fn possible_on(line: Line) -> Int {
+  if line.score is none | some(:excused) or line.is_dropped {
+    0
+  } else {
+    line.points_possible.units
+  }
+}
+
+spec fn adds_up(shown: Subtotal) -> Bool {
+  shown.earned.units == shown.work.sum(line => earned_on(line))
+    and shown.possible.units == shown.work.sum(line => possible_on(line))
+}
+
+proof fn first_lines_add_up(shown: Subtotal, policy: Policy, filled: Category, size: Int) {
+  require shows_category(shown, policy, filled), 0 <= size <= filled.work.size
+
+  spec penalty = filled.late_penalty_per_day
+  spec earned = filled.work[..size].sum(work => earned_in(work, penalty))
+  spec possible = filled.work[..size].sum(work => possible_in(work))
+  spec lines = shown.work[..size]
+  claim if filled.standing().dropped is some(at) and at < size {
+    lines.sum(line => earned_on(line)) == earned - earned_in(filled.work[at], penalty)
+      and lines.sum(line => possible_on(line)) == possible - possible_in(filled.work[at])
+  } else {
+    lines.sum(line => earned_on(line)) == earned
+      and lines.sum(line => possible_on(line)) == possible
+  }
+
+  if size > 0 { first_lines_add_up(shown, policy, filled, size - 1) }
+}
+
+spec fn is_read_from(share: Share, shown: Subtotal) -> Bool {
+  share.weight == shown.weight
+    and share.tally.earned == shown.earned.units
+    and share.tally.possible == shown.possible.units
+}
+
+// ## Building a report
+
 fn subtotal(policy: Policy, filled: Category) -> Subtotal {
+  proved require filled.work.size == policy.assignments.size
+  claim shows_category(result, policy, filled)
+  claim adds_up(result) by { first_lines_add_up(result, policy, filled, filled.work.size) }
+
   standing = filled.standing()
   var lines = List<Line>()
   for at, work in filled.work {
@@ -138,12 +235,20 @@ fn subtotal(policy: Policy, filled: Category) -> Subtotal {
     weight: policy.weight,
     earned: Hundredths.units(standing.tally.earned),
     possible: Hundredths.units(standing.tally.possible),
-    percent: running_grade([filled]),
+    percent: weighting.percentage(standing.tally),
     work: lines,
   }
 }
 
 fn describe(syllabus: [Policy], filled: [Category], view: View, target: Percent) -> Report {
+  proved require filled.size == syllabus.size
+  proved require every at in 0..syllabus.size {
+    filled[at].work.size == syllabus[at].assignments.size
+  }
+
+  claim shows_sheet(result, syllabus, filled, view, target)
+  claim every shown in result.categories { adds_up(shown) }
+
   Report {
     scores: view,
     grade: running_grade(filled),
@@ -154,5 +259,16 @@ fn describe(syllabus: [Policy], filled: [Category], view: View, target: Percent)
 }
 
 pub fn report(syllabus: [Policy], entered: Marks, view: View, target: Percent) -> Report {
+  claim shows_sheet(result, syllabus, sheet(syllabus, entered, view), view, target)
+
+  // The lines add up to each subtotal, and the subtotals give the grade.
+  claim every shown in result.categories { adds_up(shown) }
+  claim every shares: [Share] {
+    if shares.size == result.categories.size
+        and every at, share in shares { is_read_from(share, result.categories[at]) } {
+      result.grade == weighted_mean(shares)
+    }
+  }
+
   describe(syllabus, sheet(syllabus, entered, view), view, target)
 }

@@ -79,3 +79,18 @@ pub fn shares_of(categories: [Category]) -> List<Share> {
 
 // Returns none while none of the student's work counts.
 pub fn running_grade(categories: [Category]) -> Percent? { weighted_mean(shares_of(categories)) }
+
+// Rounded down to a hundredth, or none if nothing counts.
+pub spec fn is_percentage(percent: Percent?, earned: Int, possible: Int) -> Bool {
+  match percent {
+    none => possible == 0
+    some(shown) => shown.units * possible <= earned * 10_000 < (shown.units + 1) * possible
+  }
+}
+
+pub fn percentage(tally: Tally) -> Percent? {
+  claim is_percentage(result, tally.earned, tally.possible)
+
+  if tally.possible == 0 { return none }
+  Hundredths.units(Int(i128(tally.earned) * whole / tally.possible))
+}
