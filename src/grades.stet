@@ -11,10 +11,10 @@ import ./categories
 import ./courses
 import ./grading/final_exam { Outlook }
 import ./grading/marks { Percent }
-import ./grading/report { Assignment, Policy, Report, View }
+import ./grading/report { Assignment, Marks, Policy, Report, View, agree_if_released }
 import ./grading/weighting { running_grade }
 import ./scores
-import ./students { InSection }
+import ./students { InSection, Student }
 
 pub fn add_routes(edit router: http.Router<Text>) {
   router.query("GET /courses/:course/grades", list_grades)
@@ -73,19 +73,78 @@ fn list_grades(
   target = question.target else courses.show_course(caller, edit tx).target_grade
   syllabus = load_syllabus(caller, edit tx)
   entered = scores.marks_of(page.items.map(each => each.student_id), caller.scores(), edit tx)
+  summarize_page(page, syllabus, entered, question.scores, target)
+}
 
-  var items = List<Summary>()
-  for at, student in page.items {
-    sheet = report.sheet(syllabus, entered[at], question.scores)
-    items.push(Summary {
-      student_id: student.student_id,
-      name: student.name,
-      section_id: student.section_id,
-      grade: running_grade(sheet),
-      target,
-      final_exam: final_exam.outlook(sheet, target),
-    })
+fn summarize(
+  student: Student,
+  syllabus: [Policy],
+  entered: Marks,
+  view: View,
+  target: Percent,
+) -> Summary {
+  claim result.student_id == student.student_id
+    and result.name == student.name
+    and result.section_id == student.section_id
+
+  // The list never disagrees with the student's own report.
+  claim if report.report(syllabus, entered, view, target) returns own {
+    result.grade == own.grade
+      and result.target == own.target
+      and result.final_exam == own.final_exam
   }
 
+  sheet = report.sheet(syllabus, entered, view)
+  Summary {
+    student_id: student.student_id,
+    name: student.name,
+    section_id: student.section_id,
+    grade: running_grade(sheet),
+    target,
+    final_exam: final_exam.outlook(sheet, target),
+  }
+}
+
+fn summarize_page(
+  page: Page<Student>,
+  syllabus: [Policy],
+  entered: [Marks],
+  view: View,
+  target: Percent,
+) -> Page<Summary> {
+  proved require entered.size == page.items.size
+  claim result.next == page.next and result.items.size == page.items.size
+  claim every at, student in page.items {
+    result.items[at] == summarize(student, syllabus, entered[at], view, target)
+  }
+
+  items = List.filled_by(
+    page.items.size,
+    at => summarize(page.items[at], syllabus, entered[at], view, target),
+  )
   Page { items, next: page.next }
+}
+
+// Entering, changing or removing anyone's unreleased scores changes nothing in a page of grades.
+pub proof fn list_hides_unreleased_scores(
+  page: Page<Student>,
+  syllabus: [Policy],
+  a: [Marks],
+  b: [Marks],
+  target: Percent,
+) {
+  require a.size == page.items.size, b.size == a.size
+  require every at in 0..a.size { agree_if_released(syllabus, a[at], b[at]) }
+  claim if summarize_page(page, syllabus, a, :released, target) returns first {
+    if summarize_page(page, syllabus, b, :released, target) returns second {
+      first.items == second.items and first.next == second.next
+    }
+  }
+
+  if summarize_page(page, syllabus, a, :released, target) returns first
+      and summarize_page(page, syllabus, b, :released, target) returns second {
+    prove every at in 0..a.size { first.items[at] == second.items[at] } by {
+      report.sheet_hides_unreleased_scores(syllabus, a[at], b[at])
+    }
+  }
 }

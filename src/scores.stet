@@ -49,6 +49,8 @@ data Stored is Row { student_id: Int, assignment_id: Int, columns: Columns }
 
 // Returns each of those students' marks, in the same order.
 pub fn marks_of(student_ids: [Int], rows: sql.Rows<Scores>, edit tx: Tx) -> List<Marks> {
+  claim if succeeds { result.size == student_ids.size }
+
   var found = Map<Int, Marks>()
   for score in tx.all<Stored>("select * from {rows} where student_id = any({student_ids})") {
     found.get_or_insert(score.student_id, Map())[score.assignment_id] = score.columns.mark()

@@ -66,21 +66,34 @@ spec fn is_filled_in(filled: Category, policy: Policy, entered: Marks, view: Vie
     }
 }
 
-// Entering, changing or removing unreleased scores changes nothing in a student's report.
-pub proof fn unreleased_scores_are_hidden(syllabus: [Policy], a: Marks, b: Marks, target: Percent) {
-  require every policy in syllabus {
+// Two sets of marks that differ only in unreleased scores, if at all.
+pub spec fn agree_if_released(syllabus: [Policy], a: Marks, b: Marks) -> Bool {
+  every policy in syllabus {
     every assignment in policy.assignments {
       not assignment.is_released or a.get(assignment.id) == b.get(assignment.id)
     }
   }
+}
 
-  claim if report(syllabus, a, :released, target) returns first {
-    if report(syllabus, b, :released, target) returns second { first == second }
+pub proof fn sheet_hides_unreleased_scores(syllabus: [Policy], a: Marks, b: Marks) {
+  require agree_if_released(syllabus, a, b)
+  claim if sheet(syllabus, a, :released) returns one {
+    if sheet(syllabus, b, :released) returns other { one == other }
   }
 
   if sheet(syllabus, a, :released) returns one and sheet(syllabus, b, :released) returns other {
     prove every at in 0..syllabus.size { one[at].work == other[at].work }
   }
+}
+
+// Entering, changing or removing unreleased scores changes nothing in a student's report.
+pub proof fn unreleased_scores_are_hidden(syllabus: [Policy], a: Marks, b: Marks, target: Percent) {
+  require agree_if_released(syllabus, a, b)
+  claim if report(syllabus, a, :released, target) returns first {
+    if report(syllabus, b, :released, target) returns second { first == second }
+  }
+
+  sheet_hides_unreleased_scores(syllabus, a, b)
 }
 
 // ## The report
