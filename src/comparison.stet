@@ -8,10 +8,10 @@ import ./access { Reviewer }
 import ./grades
 import ./grading/distribution { Distribution, summarize }
 import ./grading/marks { Percent }
-import ./grading/report { View }
+import ./grading/report { Marks, Policy, View, agree_if_released }
 import ./grading/weighting { running_grade }
 import ./scores
-import ./sections
+import ./sections { Section }
 
 pub fn add_routes(edit router: http.Router<Text>) {
   router.query("GET /courses/:course/distribution", compare_sections)
@@ -26,32 +26,70 @@ data Seat is Row { student_id: Int, section_id: Int }
 // requests get their turns in between.
 const students_per_batch = 100
 
-fn grades_by_section(reviewer: Reviewer, edit tx: Tx, view: View) -> Map<Int, List<Percent?>> {
-  rows = reviewer.scores(view)
+fn compare_sections(reviewer: Reviewer, edit tx: Tx, question: Question) -> Comparison {
+  rows = reviewer.scores(question.scores)
   syllabus = grades.load_syllabus(reviewer.participant, edit tx)
   seats = tx.all<Seat>("select * from {reviewer.enrollments()} order by student_id")
-  var found = Map<Int, List<Percent?>>()
+  var graded = List<Graded>()
   for batch in seats.chunks(students_per_batch) {
     entered = scores.marks_of(batch.map(seat => seat.student_id), rows, edit tx)
-    for at, seat in batch {
-      grade = running_grade(report.sheet(syllabus, entered[at], view))
-      found.get_or_insert(seat.section_id, []).push(grade)
-    }
+    graded.append(grade_batch(batch, syllabus, entered, question.scores))
   }
 
-  found
+  compare(graded, sections.list_sections(reviewer.participant, edit tx).sections, question.scores)
 }
 
-fn compare_sections(reviewer: Reviewer, edit tx: Tx, question: Question) -> Comparison {
-  by_section = grades_by_section(reviewer, edit tx, question.scores)
-  listed = sections.list_sections(reviewer.participant, edit tx).sections
+// All that a comparison knows of one student.
+data Graded { section_id: Int, grade: Percent? }
+
+fn grade_batch(seats: [Seat], syllabus: [Policy], entered: [Marks], view: View) -> List<Graded> {
+  proved require entered.size == seats.size
+  claim result.size == seats.size
+  claim every at, seat in seats {
+    result[at].section_id == seat.section_id
+      and result[at].grade == running_grade(report.sheet(syllabus, entered[at], view))
+  }
+
+  List.filled_by(seats.size, at => Graded {
+    section_id: seats[at].section_id,
+    grade: running_grade(report.sheet(syllabus, entered[at], view)),
+  })
+}
+
+fn compare(graded: [Graded], listed: [Section], view: View) -> Comparison {
   Comparison {
-    scores: question.scores,
-    course: summarize(by_section.values().flat_map(each => each)),
+    scores: view,
+    course: summarize(graded.map(each => each.grade)),
     sections: listed.map(section => OfSection {
       section_id: section.id.value,
       name: section.name,
-      distribution: summarize(by_section.get(section.id.value) else []),
+      distribution: summarize(grades_in(graded, section.id.value)),
     }),
+  }
+}
+
+fn grades_in(graded: [Graded], section_id: Int) -> List<Percent?> {
+  graded.filter(each => each.section_id == section_id).map(each => each.grade)
+}
+
+// Entering, changing or removing anyone's unreleased scores changes nothing that `compare` is
+// given.
+pub proof fn comparison_hides_unreleased_scores(
+  seats: [Seat],
+  syllabus: [Policy],
+  a: [Marks],
+  b: [Marks],
+) {
+  require a.size == seats.size, b.size == a.size
+  require every at in 0..a.size { agree_if_released(syllabus, a[at], b[at]) }
+  claim if grade_batch(seats, syllabus, a, :released) returns first {
+    if grade_batch(seats, syllabus, b, :released) returns second { first == second }
+  }
+
+  if grade_batch(seats, syllabus, a, :released) returns first
+      and grade_batch(seats, syllabus, b, :released) returns second {
+    prove every at in 0..a.size { first[at] == second[at] } by {
+      report.sheet_hides_unreleased_scores(syllabus, a[at], b[at])
+    }
   }
 }
