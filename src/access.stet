@@ -337,6 +337,8 @@ fn Participant.only_released(self, take rows: sql.Rows<Scores>) -> sql.Rows<Scor
 
 // The rows above would give a student only released scores anyway, but mustn't be called all.
 pub fn Participant.check_view(self, view: View) {
+  claim succeeds == (view is :released or @parts.teaches or @parts.assists)
+
   if view is :all and not @is_grader() { fail error.forbidden() }
 }
 
@@ -362,6 +364,8 @@ pub fn Reviewer.enrollments(self) -> sql.Rows<Enrollments> {
 }
 
 pub fn Reviewer.scores(self, view: View) -> sql.Rows<Scores> {
+  claim succeeds == (view is :released or @participant.parts.teaches)
+
   rows = Scores.rows().where("course_id = {@participant.course_id}").read_only()
   if view is :released { return @participant.only_released(rows) }
   if not @participant.parts.teaches { fail error.forbidden() }

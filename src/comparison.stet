@@ -42,7 +42,8 @@ fn compare_sections(reviewer: Reviewer, edit tx: Tx, question: Question) -> Comp
 // All that a comparison knows of one student.
 data Graded { section_id: Int, grade: Percent? }
 
-fn grade_batch(seats: [Seat], syllabus: [Policy], entered: [Marks], view: View) -> List<Graded> {
+fn grade_batch(seats: [Seat], syllabus: [Policy], entered: [Marks], view: View) -> List<Graded>
+    fails nothing {
   proved require entered.size == seats.size
   claim result.size == seats.size
   claim every at, seat in seats {

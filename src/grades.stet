@@ -111,7 +111,7 @@ fn summarize_page(
   entered: [Marks],
   view: View,
   target: Percent,
-) -> Page<Summary> {
+) -> Page<Summary> fails nothing {
   proved require entered.size == page.items.size
   claim result.next == page.next and result.items.size == page.items.size
   claim every at, student in page.items {

@@ -17,9 +17,18 @@ import ./courses
 import ./database
 import ./departments
 import ./grades
+import ./grading/report
 import ./scores
 import ./sections
 import ./students
+
+// Whichever route computes a figure, it only uses unreleased scores once its caller has been
+// allowed them. access.stet proves who those two functions allow.
+claim before report.sheet(_, _, view) inside http.run_route {
+  view is :released
+    or any access.Participant.check_view(_, allowed) returned _ { allowed is :all }
+    or any access.Reviewer.scores(_, allowed) returned _ { allowed is :all }
+}
 
 fn add_routes(edit router: http.Router<Text>) {
   accounts.add_routes(edit router)

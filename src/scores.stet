@@ -51,12 +51,12 @@ data Stored is Row { student_id: Int, assignment_id: Int, columns: Columns }
 pub fn marks_of(student_ids: [Int], rows: sql.Rows<Scores>, edit tx: Tx) -> List<Marks> {
   claim if succeeds { result.size == student_ids.size }
 
-  var found = Map<Int, Marks>()
+  var found = Map<Int, Map<Int, Mark>>()
   for score in tx.all<Stored>("select * from {rows} where student_id = any({student_ids})") {
     found.get_or_insert(score.student_id, Map())[score.assignment_id] = score.columns.mark()
   }
 
-  student_ids.map(id => found.swap_remove(id) else Map())
+  student_ids.map(id => Marks(found.swap_remove(id) else Map()))
 }
 
 // ## Routes

@@ -23,8 +23,13 @@ pub data Policy {
   assignments: List<Assignment>,
 }
 
-// One student's marks, by their assignments' ids.
-pub type Marks = Map<Int, Mark>
+// One student's marks, released or not. The field is private, so other modules need `sheet` to read
+// one.
+pub type Marks { by_assignment: Map<Int, Mark> }
+
+pub fn Marks.new(take by_assignment: Map<Int, Mark>) -> Marks { Marks { by_assignment } }
+
+fn Marks.get(self, assignment_id: Int) -> Mark? { @by_assignment.get(assignment_id) }
 
 // Which scores a figure is computed from.
 pub type View = released | all
@@ -271,7 +276,9 @@ fn describe(syllabus: [Policy], filled: [Category], view: View, target: Percent)
   }
 }
 
-pub fn report(syllabus: [Policy], entered: Marks, view: View, target: Percent) -> Report {
+// This can't be allowed to fail, since the proof that it hides scores wouldn't cover a refusal.
+pub fn report(syllabus: [Policy], entered: Marks, view: View, target: Percent) -> Report
+    fails nothing {
   claim shows_sheet(result, syllabus, sheet(syllabus, entered, view), view, target)
 
   // The lines add up to each subtotal, and the subtotals give the grade.

@@ -21,7 +21,7 @@ fn one_category(assignments: List<Assignment>) -> List<Policy> {
 fn graded(points: Points) -> Mark { :graded(OnTime { points }) }
 
 test "a report shows each score, what it earned and whether it was dropped" {
-  entered = Map.of_pairs([(1, Mark.missing), (2, :late(Late { points: 9, days_late: 2 }))])
+  entered = Marks(Map.of_pairs([(1, Mark.missing), (2, :late(Late { points: 9, days_late: 2 }))]))
   shown = report(one_category([task(1, true), task(2, true)]), entered, :released, 60)
   expect json.encode(shown)
     == concat([
@@ -36,7 +36,7 @@ test "a report shows each score, what it earned and whether it was dropped" {
 
 test "an unreleased score doesn't take the drop, or show that the final has been marked" {
   syllabus = one_category([task(1, true), task(2, true), task(3, false), task(4, false, true)])
-  entered = Map.of_pairs([(1, graded(6)), (2, graded(8)), (3, graded(0)), (4, graded(7))])
+  entered = Marks(Map.of_pairs([(1, graded(6)), (2, graded(8)), (3, graded(0)), (4, graded(7))]))
 
   students = report(syllabus, entered, :released, 90)
   expect students.grade?.text() == "80.00" and students.categories[0].work[0].is_dropped
