@@ -61,9 +61,29 @@ spec fn may_drop(category: Category, work: Work) -> Bool {
   category.drops_one and counts(work) and not work.is_final and possible_without(category, work) > 0
 }
 
+// What's left of the category after some drop that's allowed, or after none.
+pub spec fn could_be_left(tally: Tally, category: Category) -> Bool {
+  (tally.earned == all_earned(category) and tally.possible == all_possible(category))
+    or any work in category.work {
+      may_drop(category, work)
+        and tally.earned == earned_without(category, work)
+        and tally.possible == possible_without(category, work)
+    }
+}
+
 // Whether `tally` is at least as high a percentage as `earned` out of `possible`.
 pub spec fn is_at_least(tally: Tally, earned: Int, possible: Int) -> Bool {
   tally.earned * possible >= earned * tally.possible
+}
+
+// Dropping the work at `at` isn't allowed, would help less, or ties with a drop that's no later.
+spec fn is_preferred(standing: Standing, category: Category, at: Int) -> Bool {
+  work = category.work[at]
+  lead = standing.tally.earned * possible_without(category, work)
+    - earned_without(category, work) * standing.tally.possible
+  not may_drop(category, work)
+    or lead > 0
+    or (lead == 0 and standing.dropped is some(chosen) and chosen <= at)
 }
 
 // ## The arithmetic
@@ -113,6 +133,9 @@ pub fn Category.standing(self) -> Standing {
     }
   }
 
+  // A tie drops the earliest.
+  claim every at in 0..@work.size { is_preferred(result, self, at) }
+
   // A drop never lowers the category's percentage, or leaves it with none.
   claim is_at_least(result.tally, all_earned(self), all_possible(self))
   claim (result.tally.possible > 0) == (all_possible(self) > 0)
@@ -122,6 +145,9 @@ pub fn Category.standing(self) -> Standing {
   if not @drops_one { return best }
 
   for at, work in @work {
+    invariant every earlier in 0..at { is_preferred(best, self, earlier) }
+    invariant if best.dropped is some(chosen) { chosen < at }
+
     points = work.earned(@late_penalty_per_day) else continue
     if work.is_final or work.possible.units == total.possible { continue }
 

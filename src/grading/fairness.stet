@@ -188,3 +188,19 @@ pub proof fn grade_never_falls(worse: [Category], better: [Category]) {
 
   mean_never_falls(weighting.shares_of(worse), weighting.shares_of(better))
 }
+
+// ## The drops
+
+// No other choice of drops gives a higher grade, and nor does dropping nothing.
+pub proof fn drops_help_most(categories: [Category], other: [Share]) {
+  require other.size == categories.size
+  require every at, share in other {
+    share.weight == categories[at].weight and category.could_be_left(share.tally, categories[at])
+  }
+
+  claim if weighted_mean(other) is some(otherwise) {
+    weighting.running_grade(categories) is some(grade) and grade >= otherwise
+  }
+
+  mean_never_falls(other, weighting.shares_of(categories))
+}

@@ -134,6 +134,12 @@ fn least_mark(categories: [Category], place: Place, target: Percent) -> Points? 
 
 // Work is open if it has no mark and isn't the final. So is a category that has no assignments.
 fn has_open_work(categories: [Category], final: Place) -> Bool {
+  claim result != every at, each in categories {
+    each.work.size > 0 and every position, work in each.work {
+      work.mark is not none or (at == final.category and position == final.work)
+    }
+  }
+
   any at, each in categories {
     each.work.is_empty() or any position, work in each.work {
       work.mark is none and (at != final.category or position != final.work)
