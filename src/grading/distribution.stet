@@ -18,6 +18,17 @@ pub data Distribution {
 
 pub Distribution is Json { writes_null = true }
 
+// ## The rules, for claims
+
+spec fn is_in_band(grade: Percent?, from: Int) -> Bool {
+  grade is some(known)
+    and (from * 100 <= known.units < (from + 10) * 100 or (from == 90 and known == 100))
+}
+
+spec fn total(grades: [Percent?]) -> Int { grades.sum(grade => grade?.units else 0) }
+
+// ## The arithmetic
+
 fn band_of(grade: Percent) -> Size {
   claim result < 10 and result * 1000 <= grade.units
   claim grade.units < (result + 1) * 1000 or (result == 9 and grade == 100)
@@ -32,12 +43,90 @@ fn mean(grades: [Percent]) -> Percent? {
 }
 
 fn median(sorted: [Percent]) -> Percent? {
+  proved require sorted.is_sorted()
+  claim (result is none) == (sorted.size == 0)
+  claim if result is some(middle) {
+    2 * sorted.count(grade => grade < middle) <= sorted.size
+      and 2 * sorted.count(grade => grade > middle) <= sorted.size
+  } by {
+    if result is some(found) { splits_in_half(sorted, found) }
+  }
+
   if sorted.is_empty() { return none }
   mean(sorted[(sorted.size - 1) / 2..sorted.size / 2 + 1])
 }
 
+proof fn splits_in_half(sorted: [Percent], middle: Percent) {
+  require sorted.is_sorted(), sorted.size > 0
+  require sorted[(sorted.size - 1) / 2] <= middle <= sorted[sorted.size / 2]
+  claim 2 * sorted.count(grade => grade < middle) <= sorted.size
+  claim 2 * sorted.count(grade => grade > middle) <= sorted.size
+
+  spec below = sorted.size / 2
+  spec above = (sorted.size + 1) / 2
+  prove sorted[below..].count(grade => grade < middle) == 0
+  prove sorted[..above].count(grade => grade > middle) == 0
+  count_join(sorted[..below], sorted[below..], grade => grade < middle)
+  count_join(sorted[..above], sorted[above..], grade => grade > middle)
+}
+
+fn in_order(grades: [Percent?]) -> List<Percent> {
+  claim result.is_sorted() and result.size == grades.count(grade => grade is not none)
+  claim result.sum(known => known.units) == total(grades)
+  claim every known in result { grades.has(known) }
+  claim every grade in grades {
+    if grade is some(known) { result.has(known) }
+  }
+
+  claim every band in 0..10 {
+    result.count(known => band_of(known) == band)
+      == grades.count(grade => is_in_band(grade, band * 10))
+  }
+
+  claim every level: Percent {
+    result.count(known => known < level)
+      == grades.count(grade => grade is some(known) and known < level)
+  }
+
+  claim every level: Percent {
+    result.count(known => known > level)
+      == grades.count(grade => grade is some(known) and known > level)
+  }
+
+  grades.filter_map(grade => grade).sorted()
+}
+
 pub fn summarize(grades: [Percent?]) -> Distribution {
-  known = grades.filter_map(grade => grade).sorted()
+  spec graded = grades.count(grade => grade is not none)
+  claim result.students == grades.size and result.without_grade == grades.size - graded
+
+  claim match result.mean {
+    none => graded == 0
+    some(shown) => shown.units * graded <= total(grades) < (shown.units + 1) * graded
+  }
+
+  claim match (result.lowest, result.highest) {
+    (some(low), some(high)) => grades.has(low) and grades.has(high) and every grade in grades {
+      if grade is some(known) { low <= known <= high }
+    }
+    (none, none) => graded == 0
+    else => false
+  }
+
+  // At most half of the grades are below the median, and at most half are above it.
+  claim match result.median {
+    none => graded == 0
+    some(middle) => graded > 0
+      and 2 * grades.count(grade => grade is some(known) and known < middle) <= graded
+      and 2 * grades.count(grade => grade is some(known) and known > middle) <= graded
+  }
+
+  claim result.bands.size == 10
+  claim every at, band in result.bands {
+    band.from == at * 10 and band.students == grades.count(grade => is_in_band(grade, band.from))
+  }
+
+  known = in_order(grades)
   Distribution {
     students: grades.size,
     without_grade: grades.size - known.size,
