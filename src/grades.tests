@@ -96,3 +96,18 @@ test "a student who's withdrawn and enrolled again has their scores back" {
     expect tess.client.get(path).json_at("grade") == "70.00"
   })
 }
+
+test "a grade is judged by its course's target, unless the request names another" {
+  with_server(() => {
+    course = open_course()
+    sam = course.add_student("Sam", course.open_section("Monday"))
+    expect course.tess.client.patch(course.path, `{"target_grade":72.5}`).status() == 200
+    for (query, target) in [("", "72.50"), ("?target=40", "40.00")] {
+      expect sam.client.get("{course.path}/grades/{sam.id}{query}").json_at("target") == target
+      expect sam.client.get("{course.path}/grades{query}").json_at("items.0.target") == target
+    }
+
+    body = school.course_body(1, "Honors").replace(`"title"`, `"target_grade":85,"title"`)
+    expect course.tess.client.post("/courses", body).json_at("target_grade") == "85.00"
+  })
+}

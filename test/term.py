@@ -78,6 +78,44 @@ def model_outlook(assignments, marks, target):
     return {"status": status, "points": next(enough, None), "points_possible": final["points_possible"]}
 
 
+def model_subtotal(category, marks):
+    work = [a for a in assignments if a["category_id"] == category["id"]]
+    points = {
+        a["id"]: earned(marks[a["id"]], a["points_possible"], category)
+        for a in work
+        if a["id"] in marks and marks[a["id"]]["status"] != "excused"
+    }
+
+    def totals(dropped):
+        kept = [a for a in work if a["id"] in points and a is not dropped]
+        return sum(points[a["id"]] for a in kept), sum(a["points_possible"] for a in kept)
+
+    # `max` returns the first of those that tie, so dropping nothing comes last.
+    droppable = [a for a in work if a["id"] in points and not a["is_final"]]
+    can_drop = category["drops_one"] and len(points) > 1
+    dropped = max(droppable + [None], key=lambda a: Fraction(*totals(a))) if can_drop else None
+    total, possible = totals(dropped)
+    return {
+        "category_id": category["id"],
+        "name": category["name"],
+        "weight": category["weight"],
+        "earned": total,
+        "possible": possible,
+        "percent": round_down(100 * Fraction(total, possible)) if points else None,
+        "work": [
+            {
+                "assignment_id": a["id"],
+                "title": a["title"],
+                "points_possible": a["points_possible"],
+                "score": marks.get(a["id"]),
+                "earned": points.get(a["id"]),
+                "is_dropped": a is dropped,
+            }
+            for a in work
+        ],
+    }
+
+
 def random_mark(assignment):
     points = rng.randint(0, int(assignment["points_possible"] * 4)) / 4
     return rng.choice(
@@ -133,6 +171,7 @@ def compare_with_model():
             report = call(student["token"], "GET", f"{course}/grades/{student['id']}?target={target}")
             assert report["grade"] == model_grade(assignments, seen), student
             assert report["final_exam"] == model_outlook(assignments, seen, target), student
+            assert report["categories"] == [model_subtotal(each, seen) for each in CATEGORIES], student
             outlooks |= {report["final_exam"]["status"], summary["final_exam"]["status"]}
     compare_distributions()
     return outlooks
@@ -146,7 +185,7 @@ with running():
         for number in range(4):
             is_final = category["name"] == "Exams" and number == 3
             possible = 2 if is_final else rng.choice([0.75, 1, 3, 10, 100])
-            new = {"category_id": stored["id"], "title": "Task", "points_possible": possible}
+            new = {"category_id": stored["id"], "title": f"{category['name']} {number}", "points_possible": possible}
             assignments.append(call(teacher, "POST", f"{course}/assignments", {**new, "is_final": is_final}))
     released = {a["id"] for a in assignments if not a["is_final"] and rng.random() < 0.75}
     for assignment in released:
