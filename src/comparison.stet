@@ -86,11 +86,4 @@ pub proof fn comparison_hides_unreleased_scores(
   claim if grade_batch(seats, syllabus, a, :released) returns first {
     if grade_batch(seats, syllabus, b, :released) returns second { first == second }
   }
-
-  if grade_batch(seats, syllabus, a, :released) returns first
-      and grade_batch(seats, syllabus, b, :released) returns second {
-    prove every at in 0..a.size { first[at] == second[at] } by {
-      report.sheet_hides_unreleased_scores(syllabus, a[at], b[at])
-    }
-  }
 }

@@ -62,12 +62,9 @@ proof fn splits_in_half(sorted: [Percent], middle: Percent) {
   claim 2 * sorted.count(grade => grade < middle) <= sorted.size
   claim 2 * sorted.count(grade => grade > middle) <= sorted.size
 
-  spec below = sorted.size / 2
-  spec above = (sorted.size + 1) / 2
-  prove sorted[below..].count(grade => grade < middle) == 0
-  prove sorted[..above].count(grade => grade > middle) == 0
-  count_join(sorted[..below], sorted[below..], grade => grade < middle)
-  count_join(sorted[..above], sorted[above..], grade => grade > middle)
+  // The upper half has none below the middle, and the lower half has none above it.
+  prove sorted[sorted.size / 2..].count(grade => grade < middle) == 0
+  prove sorted[..(sorted.size + 1) / 2].count(grade => grade > middle) == 0
 }
 
 fn in_order(grades: [Percent?]) -> List<Percent> {

@@ -85,10 +85,6 @@ pub proof fn sheet_hides_unreleased_scores(syllabus: [Policy], a: Marks, b: Mark
   claim if sheet(syllabus, a, :released) returns one {
     if sheet(syllabus, b, :released) returns other { one == other }
   }
-
-  if sheet(syllabus, a, :released) returns one and sheet(syllabus, b, :released) returns other {
-    prove every at in 0..syllabus.size { one[at].work == other[at].work }
-  }
 }
 
 // Entering, changing or removing unreleased scores changes nothing in a student's report.
