@@ -31,6 +31,8 @@
 - A course has one teacher, who is whoever created it, and any teacher may enroll any account.
 - Students, assistants and heads need only a member's account. A student can't teach or assist in
   the same course, and a head who's enrolled in a course is only a student there.
+- A head who assists gets an assistant's rights in their own sections, but still can't compare
+  unreleased scores. A part in one course gives nothing in another.
 - A head sees no student's name or score, though a very small section's figures can give a grade away.
 - The admin has no part in other people's courses, but can issue anyone's token. That ends their last.
 - A student who moves to another section keeps their scores. One who's withdrawn gets them back if
@@ -40,6 +42,6 @@
 - Points possible can't be lowered beneath a score, even a withdrawn student's. Changing them doesn't
   scale the scores.
 - A distribution has ten bands of 10%, and 100 is in the last. Its mean and median are rounded down,
-  and leave out the students who have no grade.
+  and leave out the students who have no grade. A withdrawn student is in none of its figures.
 - A course may have 50 categories, 300 assignments, 500 sections and 5,000 students. Numbers have two
   decimal places, points go up to 100,000, days late to 10,000, and names to 200 characters.

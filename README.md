@@ -100,14 +100,18 @@ weights, the drops, the penalties or the points possible.
 
 ## What's proved
 
-These are about the arithmetic in src/grading, for every input on which it returns an answer.
+These hold for every input on which the code returns an answer. They start from the rows that the SQL
+has loaded, and stop before a reply is written as JSON. They say nothing of timing or of a panic.
+
+**The arithmetic**
 
 - A late score loses the category's daily percentage of the points possible, rounded down. It's
   never below zero, or above what the work would have earned on time.
 - Excused and unmarked work is in neither the points earned nor the points possible. Missing work
   is a zero.
 - At most one score is dropped from a category, and only where that's allowed. No other that may be
-  dropped would help the category's percentage more, and a drop never lowers it.
+  dropped would help the category's percentage more, and a tie drops the earliest. No other choice
+  of drops gives a higher grade, and nor does dropping nothing.
 - The running grade is the exact weighted mean of the categories that have work that counts, rounded
   down to a hundredth. A higher score never lowers it.
 - `final_exam` is the first status in the table above that fits, with the figures that it describes.
@@ -117,7 +121,26 @@ These are about the arithmetic in src/grading, for every input on which it retur
   ending in which no work counts at all has no grade, and isn't covered.
 - A student who's told a mark is `needed` reaches the target just when their final earns that mark or
   more, after any late penalty.
-- A report of released scores is the same whatever the unreleased scores are.
+
+**What's shown**
+
+- A report's `grade`, `final_exam` and subtotals, and each line's `score`, `earned` and `is_dropped`,
+  are what that arithmetic gives. A `percent` is its subtotal's, rounded down.
+- A report's lines add up to its subtotals, without the dropped, excused and unmarked ones. Its grade
+  is the weighted mean of those subtotals.
+- An entry in the list of grades has the same `grade`, `target` and `final_exam` as a report of the
+  same scores. A distribution uses the same running grade.
+- A distribution's counts, bands, mean, lowest and highest are those of the grades that it's given.
+  At most half of them are below its median, and at most half are above.
+
+**Unreleased scores**
+
+- Without `?scores=all`, a report, a page of grades and the grades that go into a distribution are
+  each the same whatever the unreleased scores are.
+- All of those read scores through one function, `sheet`. No route, including one that's added later,
+  has it use unreleased scores until a check has passed that refuses all but the teacher and
+  assistants. Finding out who those are is only tested, as is a route that reads scores by its own
+  SQL, like the list of an assignment's scores.
 
 ## What's checked as it runs
 
@@ -126,10 +149,17 @@ be above its points possible, a course would have two finals, or a student would
 
 ## What's only tested
 
-- Who may see and change what, including that a student's SQL can't reach an unreleased score.
-- Loading the right rows for the arithmetic, and putting its answers in the replies. test/term.py
-  compares the built program's grades with an independent model's.
-- Which score is dropped in a tie, and the distributions' figures.
+- Who may see and change what. src/access.tests tries each route as a stranger, in each role and
+  after leaving, and checks which scores a caller's SQL can reach. src/two_parts.tests has the people
+  who have two parts.
+- That no status, header or body tells a student or a head of an unreleased score, or tells a classmate
+  or another section's assistant of any. src/secrecy.tests finds the GET routes and any new write
+  itself. Of today's writes, it sends the four whose answers depend on scores.
+- Loading the right rows for the arithmetic, and writing its answers as JSON. test/term.py compares
+  the built program's reports, lists and distributions with an independent model's.
+- Which students are in a distribution, and in which section, and that the median of an even number
+  of grades is halfway between the middle two.
 - Writes at the same time, retries and restarts.
-- The largest course, in test/largest.py. Its 1.5 million scores take about 2 s to compare across
-  sections, and the other routes that it times take under 0.1 s.
+- The largest course, in test/largest.py, whose distribution is compared with its 5,000 students' own
+  grades. Its 1.5 million scores take 2 to 4 s to compare across sections, and the other routes that it
+  times take up to about 0.2 s.
