@@ -149,9 +149,9 @@ be above its points possible, a course would have two finals, or a student would
 
 ## What's only tested
 
-- Who may see and change what. src/access.tests tries each route as a stranger, in each role and
-  after leaving, and checks which scores a caller's SQL can reach. src/two_parts.tests has the people
-  who have two parts.
+- Who may see and change what. src/access.tests tries each route but the admin's as a stranger, in
+  each role and after leaving, and checks which scores a caller's SQL can reach. src/two_parts.tests
+  has the people who have two parts.
 - That no status, header or body tells a student or a head of an unreleased score, or tells a classmate
   or another section's assistant of any. src/secrecy.tests finds the GET routes and any new write
   itself. Of today's writes, it sends the four whose answers depend on scores.
