@@ -1,27 +1,12 @@
 #!/usr/bin/env python3
 """The largest course that the limits allow: 5,000 students, each with 299 scores and a final to sit."""
-import os
-import subprocess
 import time
 import urllib.error
 from concurrent.futures import ThreadPoolExecutor
 
 from figures import check_comparison
-from service import add_person, all_items, call, open_course, running
-
-# Sending 1.5 million scores one at a time would take too long, so they go in by SQL.
-FILL = """
-insert into account (name, role) select repeat('S', 200), 'member' from generate_series(1, 5000);
-insert into section (course_id, name) select 1, n from generate_series(1, 500) n;
-insert into enrollment select 1, id, id % 500 + 1 from account where id > 3;
-insert into assignment (course_id, category_id, title, points_possible, is_final, is_released)
-  select 1, n % 50 + 1, repeat('T', 200), 100000 - n / 100.0, n = 300, true
-  from generate_series(1, 300) n;
-insert into score (course_id, assignment_id, points_possible, student_id, status, points, days_late)
-  select 1, id, points_possible, student_id, 'late', 60000 + (id * student_id) % 3000000 / 100.0, 1 + id % 5
-  from enrollment, assignment where not is_final order by id, student_id;
-analyze account, section, enrollment, assignment, score
-"""
+from large_course import open_large_course
+from service import add_person, all_items, call, running
 
 
 def timed(token, method, path, body=None):
@@ -40,9 +25,7 @@ def is_over_quota(token, method, path, body):
 
 
 with running():
-    shared = {"weight": 2, "drops_one": True, "late_penalty_per_day": 0.01}
-    course, teacher, head = open_course([{"name": chr(0x1F600 + n) * 200, **shared} for n in range(50)])
-    subprocess.run(["psql", os.environ["DATABASE_URL"], "-q", "-v", "ON_ERROR_STOP=1", "-c", FILL], check=True)
+    course, teacher, head = open_large_course(5000)
 
     compared = timed(head, "GET", f"{course}/distribution")
     assert len(compared["sections"]) == 500

@@ -48,8 +48,9 @@ def open_course(categories):
 
 
 @contextlib.contextmanager
-def running():
-    server = subprocess.Popen([os.environ["PROGRAM"]], env={**os.environ, "ADMIN_TOKEN": ADMIN})
+def running(under=()):
+    """`under` is a command that runs the program."""
+    server = subprocess.Popen([*under, os.environ["PROGRAM"]], env={**os.environ, "ADMIN_TOKEN": ADMIN})
     try:
         for _ in range(600):
             assert server.poll() is None, "the server stopped"

@@ -1,0 +1,35 @@
+"""A course with as many categories, assignments and sections as the limits allow."""
+import os
+import subprocess
+
+from service import open_course
+
+# Sending up to 1.5 million scores one at a time would take too long, so they go in by SQL.
+FILL = """
+insert into account (name, role) select repeat('S', 200), 'member' from generate_series(1, {students});
+insert into section (course_id, name) select 1, n from generate_series(1, 500) n;
+insert into enrollment select 1, id, id % 500 + 1 from account where id > 3;
+insert into assignment (course_id, category_id, title, points_possible, is_final, is_released)
+  select 1, n % 50 + 1, repeat('T', 200), 100000 - n / 100.0, n = 300, true
+  from generate_series(1, 300) n;
+insert into score (course_id, assignment_id, points_possible, student_id, status, points, days_late)
+  select 1, id, points_possible, student_id, 'late', 60000 + (id * student_id) % 3000000 / 100.0, 1 + id % 5
+  from enrollment, assignment where not is_final order by id, student_id;
+analyze account, section, enrollment, assignment, score
+"""
+
+# The final is in the first category. With these weights, a target of 80 makes the server search for
+# each student's needed mark, which is the most work that a grade can take.
+FINAL_DECIDES = [51] + [1] * 49
+
+
+def open_large_course(students, weights=(2,) * 50):
+    """Returns what open_course does, on a new database. The students' ids begin at 4, and each has a
+    score on every assignment but the final."""
+    shared = {"drops_one": True, "late_penalty_per_day": 0.01}
+    opened = open_course(
+        [{"name": chr(0x1F600 + n) * 200, "weight": weight, **shared} for n, weight in enumerate(weights)]
+    )
+    fill = FILL.format(students=students)
+    subprocess.run(["psql", os.environ["DATABASE_URL"], "-q", "-v", "ON_ERROR_STOP=1", "-c", fill], check=True)
+    return opened
