@@ -1,20 +1,39 @@
 #!/usr/bin/env python3
-"""Many requests at once each get the answer that one gets alone."""
+"""Many requests at once each get the answer that one gets alone, and leave room for other people's."""
+import os
+import subprocess
 from concurrent.futures import ThreadPoolExecutor
 
-from large_course import FINAL_DECIDES, open_large_course
+from large_course import FINAL_DECIDES, all_reads, open_large_course
 from service import call, running
 
-# This is more than the server has connections to its database.
+# The server has 16 connections to its database, so a crowd could take them all.
 CROWD = 20
+
+READING_SCORES = """
+select count(*) from pg_stat_activity
+where datname = current_database() and pid <> pg_backend_pid() and backend_type = 'client backend'
+  and xact_start is not null and query like '%score%'
+"""
 
 
 def check_crowd(token, path):
-    alone = call(token, "GET", path)
+    """Returns the most connections that were seen reading scores at once."""
+    alone, most = call(token, "GET", path), 0
     with ThreadPoolExecutor(CROWD) as pool:
-        assert all(reply == alone for reply in pool.map(lambda _: call(token, "GET", path), range(CROWD))), path
+        replies = [pool.submit(call, token, "GET", path) for _ in range(CROWD)]
+        while not all(reply.done() for reply in replies):
+            most = max(most, int(subprocess.check_output(["psql", os.environ["DATABASE_URL"], "-Atc", READING_SCORES])))
+    assert all(reply.result() == alone for reply in replies), path
+    return most
 
 
 with running():
     course, teacher, head = open_large_course(1000, FINAL_DECIDES)
-    check_crowd(head, f"{course}/distribution")
+
+    # A comparison keeps its connection for seconds, and anyone who finds none free has to wait.
+    held = check_crowd(head, f"{course}/distribution")
+    assert 1 <= held <= 8, f"comparisons held {held} connections"
+
+    for path in all_reads():
+        check_crowd(teacher, path)

@@ -1,6 +1,8 @@
 """A course with as many categories, assignments and sections as the limits allow."""
 import os
+import re
 import subprocess
+from pathlib import Path
 
 from service import open_course
 
@@ -33,3 +35,12 @@ def open_large_course(students, weights=(2,) * 50):
     fill = FILL.format(students=students)
     subprocess.run(["psql", os.environ["DATABASE_URL"], "-q", "-v", "ON_ERROR_STOP=1", "-c", fill], check=True)
     return opened
+
+
+def all_reads():
+    """Returns a path in that course for each GET route in the source, including any that's added later."""
+    source = "".join(file.read_text() for file in (Path(__file__).parent.parent / "src").rglob("*.stet"))
+    ids = {":course": "1", ":assignment": "1", ":student": "4"}
+    paths = [re.sub(r":\w+", lambda name: ids[name[0]], route) for route in re.findall(r'"GET (/\S*)"', source)]
+    assert "/courses/1/distribution" in paths
+    return [f"{path}?target=80" for path in paths]

@@ -5,7 +5,7 @@ import shutil
 import sys
 from pathlib import Path
 
-from large_course import FINAL_DECIDES, open_large_course
+from large_course import FINAL_DECIDES, all_reads, open_large_course
 from service import call, running
 
 if shutil.which("valgrind") is None:
@@ -13,6 +13,8 @@ if shutil.which("valgrind") is None:
     sys.exit()
 
 with running(under=["valgrind", "--quiet", "--tool=none"]):
-    course, teacher, _ = open_large_course(100, FINAL_DECIDES)
+    course, teacher, _ = open_large_course(300, FINAL_DECIDES)
     listed = call(teacher, "GET", f"{course}/grades?target=80")["items"]
     assert [each["final_exam"]["status"] for each in listed] == ["needed"] * 100
+    for path in all_reads():
+        call(teacher, "GET", path)
