@@ -72,6 +72,8 @@ These are under `/courses/:course`, and are 404 to anyone who has no part in tha
 - On `/grades` and `/grades/:account`, `?target=85` replaces the course's target.
 - A list that has `items` takes `?limit=` (up to 100) and `?after=`, which is the last page's `next`.
   Lists of students, scores and grades also take `?section_id=`.
+- Each server works on four distributions at a time, and three for any one person. Others wait their
+  turn for up to 30 s, and then get 503 with `Retry-After`.
 - A write that's repeated with the same `Idempotency-Key` header is done once, apart from issuing a
   token.
 
@@ -163,3 +165,5 @@ be above its points possible, a course would have two finals, or a student would
 - The largest course, in test/largest.py, whose distribution is compared with its 5,000 students' own
   grades. Its 1.5 million scores take 2 to 4 s to compare across sections, and the other routes that it
   times take up to about 0.2 s.
+- That every GET route answers 20 requests at once in a large course, in test/crowd.py, and on a
+  machine that's several times slower, in test/slow_machine.py, which needs Valgrind.

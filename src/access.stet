@@ -100,8 +100,9 @@ pub Courses is row_ids.Table {
 }
 
 // The courses that the caller has any part in.
-pub fn courses_of(caller: SignedIn<Text>) -> sql.Rows<Courses> {
-  me = account_id(caller)
+pub fn courses_of(caller: SignedIn<Text>) -> sql.Rows<Courses> { courses_with(account_id(caller)) }
+
+fn courses_with(me: Int) -> sql.Rows<Courses> {
   Courses.rows()
     .where_any([
       "teacher_id = {me}",
@@ -121,15 +122,14 @@ pub check Participant { course_id: Int, account_id: Int, parts: Parts }
 
 data InCourse { course: Int }
 
-fn admit_to(course_id: Int, caller: SignedIn<Text>, edit tx: Tx) -> Participant {
-  me = account_id(caller)
+fn admit_to(course_id: Int, me: Int, edit tx: Tx) -> Participant {
   parts = error.found(tx.one<Parts>("""
     select teacher_id = {me} as teaches,
       exists (select 1 from {posts_of(me)} where assistant.course_id = course.id) as assists,
       exists (select 1 from {enrollments_of(me)} where enrollment.course_id = course.id) as studies,
       exists (select 1 from {departments()}
         where department.id = course.department_id and department.head_id = {me}) as heads
-    from {courses_of(caller)} where course.id = {course_id}
+    from {courses_with(me)} where course.id = {course_id}
     """))
 
   Participant { course_id, account_id: me, parts }
@@ -138,7 +138,7 @@ fn admit_to(course_id: Int, caller: SignedIn<Text>, edit tx: Tx) -> Participant 
 pub Participant is verbs.Caller<Text> {
   checks = ["in the course"]
   fn admit(take by: SignedIn<Text>, given: InCourse, edit tx: Tx) -> Participant {
-    admit_to(given.course, by, edit tx)
+    admit_to(given.course, account_id(by), edit tx)
   }
 }
 
@@ -152,7 +152,7 @@ pub check Teacher { pub readonly participant: Participant }
 pub Teacher is verbs.Caller<Text> {
   checks = ["in the course", "teaches it"]
   fn admit(take by: SignedIn<Text>, given: InCourse, edit tx: Tx) -> Teacher {
-    participant = admit_to(given.course, by, edit tx)
+    participant = admit_to(given.course, account_id(by), edit tx)
     if not participant.parts.teaches { fail error.forbidden() }
     Teacher { participant }
   }
@@ -177,7 +177,7 @@ pub fn create_course(
     values ({department_id}, {account_id(teacher.caller)}, {title}, {target_grade}) returning id
     """))
 
-  Teacher { participant: admit_to(course_id, teacher.caller, edit tx) }
+  Teacher { participant: admit_to(course_id, account_id(teacher.caller), edit tx) }
 }
 
 // ## A course's syllabus
@@ -302,7 +302,7 @@ pub check Grader { pub readonly participant: Participant }
 pub Grader is verbs.Caller<Text> {
   checks = ["in the course", "teaches or assists in it"]
   fn admit(take by: SignedIn<Text>, given: InCourse, edit tx: Tx) -> Grader {
-    participant = admit_to(given.course, by, edit tx)
+    participant = admit_to(given.course, account_id(by), edit tx)
     if not participant.is_grader() { fail error.forbidden() }
     Grader { participant }
   }
@@ -351,11 +351,20 @@ pub check Reviewer { pub readonly participant: Participant }
 pub Reviewer is verbs.Caller<Text> {
   checks = ["in the course", "teaches it or heads its department", "doesn't study it"]
   fn admit(take by: SignedIn<Text>, given: InCourse, edit tx: Tx) -> Reviewer {
-    participant = admit_to(given.course, by, edit tx)
-    parts = participant.parts
-    if parts.studies or not (parts.teaches or parts.heads) { fail error.forbidden() }
-    Reviewer { participant }
+    admit_reviewer(given.course, account_id(by), edit tx)
   }
+}
+
+fn admit_reviewer(course_id: Int, me: Int, edit tx: Tx) -> Reviewer {
+  participant = admit_to(course_id, me, edit tx)
+  parts = participant.parts
+  if parts.studies or not (parts.teaches or parts.heads) { fail error.forbidden() }
+  Reviewer { participant }
+}
+
+// Someone who has had to wait may have lost their part meanwhile.
+pub fn Reviewer.admit_again(self, edit tx: Tx) -> Reviewer {
+  admit_reviewer(@participant.course_id, @participant.account_id, edit tx)
 }
 
 // These two reach every student, so package.stet keeps them to the module that sums grades up.

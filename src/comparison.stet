@@ -1,8 +1,10 @@
 // Department heads and teachers compare a course's grades across its sections.
+import error
 import json { Json }
 import sql { Row }
 import server/db { Tx }
 import server/http
+import server/slots
 import server/verbs { Verbs }
 import ./access { Reviewer }
 import ./grades
@@ -14,13 +16,32 @@ import ./scores
 import ./sections { Section }
 
 pub fn add_routes(edit router: http.Router<Text>) {
-  router.query("GET /courses/:course/distribution", compare_sections)
+  // With a time limit, the CPU limit applies to each batch of students, and not to their total.
+  router.with(
+    http.Options { time_limit: 2 * longest_wait, cpu: grades.cpu_for_many },
+    group => group.read("GET /courses/:course/distribution", compare_in_turn),
+  )
 }
 
 data Question is http.Query { scores: View = :released }
 data OfSection { section_id: Int, name: Text, distribution: Distribution }
 data Comparison is Json { scores: View, course: Distribution, sections: List<OfSection> }
 data Seat is Row { student_id: Int, section_id: Int }
+
+// A large course's comparison keeps a connection to the database for seconds. So only a few run at
+// once, and the others wait without one. One person's can't take every turn.
+const max_running = 4
+const longest_wait = 30s
+
+fn compare_in_turn(reviewer: Reviewer, question: Question) -> Comparison {
+  slots.run_when_free(
+    "comparisons",
+    () => max_running,
+    longest_wait,
+    max_per_tenant: max_running - 1,
+    () => db.snapshot(tx => compare_sections(reviewer.admit_again(edit tx), edit tx, question)),
+  ) else fail error.with_retry_after(error.unavailable(code: "busy"), 10s)
+}
 
 // A large course's scores are read in batches, so that they're never all in memory, and other
 // requests get their turns in between.

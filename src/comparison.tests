@@ -1,6 +1,7 @@
 import keys
-import server/scenarios
-import ./school { graded, open_course, with_server }
+import tasks
+import server/scenarios { Reply, set_peer, wait }
+import ./school { Person, graded, open_course, with_server }
 
 with scenarios
 with keys.Keys, KeyChecks = school.test_keys()
@@ -78,5 +79,46 @@ test "a withdrawn student is in no figure, and one who moves is counted in their
     expect moved.json_at("course") == json.encode(summarize([20, 80]))
     expect moved.json_at("sections.0.distribution") == only_sue
     expect moved.json_at("sections.1.distribution") == json.encode(summarize([20]))
+  })
+}
+
+// ## Waiting for a turn
+// A slow database stands in for a large course, since a scene's work takes no time.
+
+// Sends that many requests at once, and returns their replies.
+fn in_crowd(size: Size, person: Person, path: Str, meanwhile: fn()) -> List<Reply> {
+  set_peer("sql", :slow(500ms))
+  tasks.all(() => tasks.map_index(size, _ => person.client.get(path)), meanwhile).0
+}
+
+test "a head's backlog doesn't hold up another head, and what waits too long is told to retry" {
+  with_server(() => {
+    (course, other) = (open_course(), open_course("Biology"))
+    path = "{course.path}/distribution"
+    alone = course.hana.client.get(path).body
+    replies = in_crowd(40, course.hana, path, () => {
+      wait(15s)
+      began = Clock.monotonic()
+      expect other.hana.client.get("{other.path}/distribution").status() == 200
+      expect Clock.monotonic() - began < 10s  // The backlog lasts for over 15 s more.
+    })
+
+    answered = replies.count(reply => reply.status() == 200 and reply.body == alone)
+    refused = replies.count(reply => reply.status() == 503 and reply.header("retry-after") == "10")
+    expect answered >= 20 and refused > 0 and answered + refused == 40
+    expect course.hana.client.get(path).body == alone
+  })
+}
+
+test "a head who's replaced while their request waits isn't shown the figures" {
+  with_server(() => {
+    course = open_course()
+    replies = in_crowd(6, course.hana, "{course.path}/distribution", () => {
+      wait(1.5s)
+      expect school.admin().patch("/departments/1", `{"head_id":null}`).status() == 200
+    })
+
+    // Three had begun by then.
+    expect replies.map(reply => reply.status()).sorted() == [200, 200, 200, 404, 404, 404]
   })
 }

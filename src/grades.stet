@@ -16,8 +16,15 @@ import ./grading/weighting { running_grade }
 import ./scores
 import ./students { InSection, Student }
 
+// A hundred students' grades take up to 0.2 s in the largest course, which is too near the usual
+// limit of 250 ms.
+pub const cpu_for_many = 2s
+
 pub fn add_routes(edit router: http.Router<Text>) {
-  router.query("GET /courses/:course/grades", list_grades)
+  router.with(
+    http.Options { cpu: cpu_for_many },
+    group => group.query("GET /courses/:course/grades", list_grades),
+  )
   router.query("GET /courses/:course/grades/:student", show_grade)
 }
 

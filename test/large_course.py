@@ -20,8 +20,8 @@ insert into score (course_id, assignment_id, points_possible, student_id, status
 analyze account, section, enrollment, assignment, score
 """
 
-# The final is in the first category. With these weights, a target of 80 makes the server search for
-# each student's needed mark, which is the most work that a grade can take.
+# The final is in the first category, and the first page's students have about 60%. With these weights,
+# a target of 62 makes the server search for each one's needed mark, the most work that a page can take.
 FINAL_DECIDES = [51] + [1] * 49
 
 
@@ -43,4 +43,4 @@ def all_reads():
     ids = {":course": "1", ":assignment": "1", ":student": "4"}
     paths = [re.sub(r":\w+", lambda name: ids[name[0]], route) for route in re.findall(r'"GET (/\S*)"', source)]
     assert "/courses/1/distribution" in paths
-    return [f"{path}?target=80" for path in paths]
+    return [f"{path}?target=62" for path in paths]

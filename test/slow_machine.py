@@ -14,7 +14,7 @@ if shutil.which("valgrind") is None:
 
 with running(under=["valgrind", "--quiet", "--tool=none"]):
     course, teacher, _ = open_large_course(300, FINAL_DECIDES)
-    listed = call(teacher, "GET", f"{course}/grades?target=80")["items"]
+    listed = call(teacher, "GET", f"{course}/grades?target=62")["items"]
     assert [each["final_exam"]["status"] for each in listed] == ["needed"] * 100
     for path in all_reads():
         call(teacher, "GET", path)
