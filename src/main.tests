@@ -40,3 +40,10 @@ test "only the admin sets up a department and names its head" {
     expect admin().patch("/departments/1", `{"head_id":null}`).json_at("head_id") == "null"
   })
 }
+
+test "the admin isn't told that their token was replaced while it still works" {
+  with_server(() => {
+    expect admin().post("/accounts/1/token", "").status() == 409
+    expect admin().get("/me").int_at("id") == 1
+  })
+}
