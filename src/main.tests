@@ -1,6 +1,6 @@
 // These tests run the real server beside an empty database, on a simulated network and clock.
-import server/scenarios { anonymous }
-import ./school { add_person, admin, with_server }
+import server/scenarios { TestClient, anonymous }
+import ./school { add_person, admin, with_server, with_token }
 
 with scenarios
 with Keys, KeyChecks = school.test_keys()
@@ -45,5 +45,25 @@ test "the admin isn't told that their token was replaced while it still works" {
   with_server(() => {
     expect admin().post("/accounts/1/token", "").status() == 409
     expect admin().get("/me").int_at("id") == 1
+  })
+}
+
+test "whatever tokens are asked for, each account has just one that works" (asked: List<Bool>) {
+  with_server(() => {
+    other = add_person("other", each("member", "teacher", "admin"))
+    var holders: List<(Int, TestClient)> = [(1, admin()), (other.id, other.client)]
+    for is_for_first in asked.first_items(4) {
+      id = if is_for_first { 1 } else { other.id }
+      issued = admin().post("/accounts/{id}/token", "")
+      if issued.status() == 201 {
+        holders.push((id, with_token("holder", issued.text_at("token"))))
+      }
+    }
+
+    // It's the last one that was handed out.
+    for at, (id, client) in holders {
+      is_replaced = holders[at + 1..].any(later => later.0 == id)
+      expect client.get("/me").status() == if is_replaced { 401 } else { 200 }
+    }
   })
 }
