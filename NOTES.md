@@ -35,6 +35,7 @@
   unreleased scores. A part in one course gives nothing in another.
 - A head sees no student's name or score, though a very small section's figures can give a grade away.
 - The admin has no part in other people's courses, but can issue anyone's token. That ends their last.
+  Account 1 is refused one, since its only token is `ADMIN_TOKEN`, which changes with that setting.
 - A student who moves to another section keeps their scores. One who's withdrawn gets them back if
   they're enrolled again, except for assignments that were deleted meanwhile.
 - `PUT /categories` removes the categories that it leaves out. A category that has assignments, an

@@ -162,5 +162,13 @@ pub Migrations is db.Schema {
         create index score_by_student on score (course_id, student_id)
         """,
     ),
+    // The first admin's token is a setting. A stored one would neither end that nor be ended by it.
+    db.step("clear_admin_token", "update account set token_hash = null where id = 1"),
+    db_rules.always(
+      "admin_token_is_a_setting",
+      "account",
+      "id <> 1 or token_hash is null",
+      message: "That account's token is ADMIN_TOKEN. To replace it, change that setting.",
+    ),
   ]
 }

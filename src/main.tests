@@ -1,5 +1,7 @@
 // These tests run the real server beside an empty database, on a simulated network and clock.
+import sql
 import server/scenarios { TestClient, anonymous }
+import server/test_db
 import ./school { add_person, admin, with_server, with_token }
 
 with scenarios
@@ -65,5 +67,16 @@ test "whatever tokens are asked for, each account has just one that works" (aske
       is_replaced = holders[at + 1..].any(later => later.0 == id)
       expect client.get("/me").status() == if is_replaced { 401 } else { 200 }
     }
+  })
+}
+
+const old_tokens: Sql = """
+  update account set token_hash = 'first' where id = 1;
+  insert into account (name, role, token_hash) values ('other', 'admin', 'other')
+  """
+
+test "an upgrade ends a token that the first admin had been issued, and no other" {
+  test_db.run(main, database.Migrations.steps[..14], inserts: [old_tokens], () => {
+    expect test_db.rows("select id from account where token_hash is not null") == [["2"]]
   })
 }
