@@ -74,8 +74,8 @@ These are under `/courses/:course`, and are 404 to anyone who has no part in tha
   Lists of students, scores and grades also take `?section_id=`.
 - Each server works on four distributions at a time, and three for any one person. Others wait their
   turn for up to 30 s, and then get 503 with `Retry-After`.
-- A write that's repeated with the same `Idempotency-Key` header is done once, apart from issuing a
-  token.
+- A write that's repeated within a day with the same `Idempotency-Key` header is done once, apart
+  from issuing a token.
 
 ## What a student is told about the final
 
@@ -122,7 +122,7 @@ has loaded, and stop before a reply is written as JSON. They say nothing of timi
   be late, missing or excused, or stay unmarked, and an empty category may get any assignments. An
   ending in which no work counts at all has no grade, and isn't covered.
 - A student who's told a mark is `needed` reaches the target just when their final earns that mark or
-  more, after any late penalty.
+  more, after any late penalty. That doesn't cover a final that's excused or never marked.
 
 **What's shown**
 
@@ -147,7 +147,8 @@ has loaded, and stop before a reply is written as JSON. They say nothing of timi
 ## What's checked as it runs
 
 The database refuses any write after which a course's weights wouldn't add up to 100, a score would
-be above its points possible, a course would have two finals, or a student would be on its staff.
+be above its points possible, a course would have two finals, a student would be on its staff, or
+account 1 would have a token besides `ADMIN_TOKEN`.
 
 ## What's only tested
 
