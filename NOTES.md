@@ -1,5 +1,21 @@
 # Notes
 
+## Open questions about the spec
+
+- **May deleting an assignment erase a withdrawn student's score?** It does, with no warning, so
+  they have another grade if they come back. It could be refused, as it is for an enrolled student,
+  but the teacher would then need a way to see and remove such scores. They have none today, though
+  one can stop them from lowering the points possible.
+- **May a teacher shut the department's head out of a course?** Enrolling the head as a student does
+  that, and neither the head nor the admin can undo it. Enrolling a head could be left to the admin.
+- **How small a section may a head see?** Any, so the figures for a section of one are that student's
+  grade. They could be withheld beneath some size, though the course's figures would need care too.
+- **Is a score that's entered after its assignment's release already released?** It is, so a student
+  sees an assistant's late entry or slip at once. Each could wait for the teacher instead.
+- **May the admin act as anyone?** They can, by issuing that person's token, and so can read or change
+  any score. The person only sees their own token stop working. Ruling it out takes another way to
+  sign in.
+
 ## Rules that must always hold
 
 1. I never see a score that hasn't been released, and nothing that I'm told depends on one.
