@@ -59,3 +59,13 @@ test "categories are changed, added and removed together" {
     expect course.tess.client.get(path).body == listed.body
   })
 }
+
+test "a category's id can't name one that the same request adds" {
+  with_server(() => {
+    course = open_course()
+
+    // The course has three categories, so the next to be added is 4.
+    categories = `[{"name":"Labs","weight":50},{"id":4,"name":"Tests","weight":50}]`
+    expect course.tess.client.post("/courses", course_body(1, "New", categories)).status() == 404
+  })
+}
