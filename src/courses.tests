@@ -1,5 +1,6 @@
 import keys
 import server/scenarios
+import server/test_db
 import ./school { open_course, add_person, course_body, database_refuses, with_server }
 
 with scenarios
@@ -67,5 +68,36 @@ test "a category's id can't name one that the same request adds" {
     // The course has three categories, so the next to be added is 4.
     categories = `[{"name":"Labs","weight":50},{"id":4,"name":"Tests","weight":50}]`
     expect course.tess.client.post("/courses", course_body(1, "New", categories)).status() == 404
+  })
+}
+
+// No id, two of the first course's, one of the second's, and the next two to be given out.
+const some_ids: [Int?] = [none, 1, 3, 4, 7, 8]
+
+test "a list of categories is saved whole if its ids are the course's, and else not at all" {
+  (ids, is_new_course) = ([each(some_ids), each(some_ids)], each(false, true))
+  with_server(() => {
+    (course, _) = (open_course(), open_course("Biology"))
+    before = test_db.rows("select * from category order by id")
+    scheme = json.encode([
+      categories.Wanted { id: ids[0], name: "A", weight: 40 },
+      categories.Wanted { id: ids[1], name: "B", weight: 60 },
+    ])
+
+    reply = if is_new_course {
+      course.tess.client.post("/courses", course_body(1, "New", scheme))
+    } else {
+      course.tess.client.put("{course.path}/categories", "\{\"categories\":{scheme}}")
+    }
+
+    is_repeated = ids[0] is not none and ids[0] == ids[1]
+    if is_repeated or ids.any(id => id is some(given) and (is_new_course or given > 3)) {
+      expect reply.status() == if is_repeated { 400 } else { 404 }
+      expect test_db.rows("select * from category order by id") == before
+    } else {
+      expect reply.status() == if is_new_course { 201 } else { 200 }
+      expect test_db.rows("select name, weight from category where length(name) = 1 order by name")
+        == [["A", "40.00"], ["B", "60.00"]]
+    }
   })
 }
