@@ -74,18 +74,22 @@ pub fn save(teacher: Teacher, edit tx: Tx, scheme: Scheme) {
   }
 
   tx.execute("delete from {rows} where id <> all({kept})")
+
+  // Changes come before additions, so that an id can only name a category that was already there.
   for each in scheme {
-    match each.id {
-      some(id) => tx.must_change("""
-        update {rows} set name = {each.name}, weight = {each.weight}, drops_one = {each.drops_one},
-          late_penalty_per_day = {each.late_penalty_per_day}
-        where id = {id}
-        """)
-      none => tx.execute("""
-        insert into {rows} (course_id, name, weight, drops_one, late_penalty_per_day)
-        values ({teacher.course_id()}, {each.name}, {each.weight}, {each.drops_one},
-          {each.late_penalty_per_day})
-        """)
-    }
+    id = each.id else continue
+    tx.must_change("""
+      update {rows} set name = {each.name}, weight = {each.weight}, drops_one = {each.drops_one},
+        late_penalty_per_day = {each.late_penalty_per_day}
+      where id = {id}
+      """)
+  }
+
+  for each in scheme.filter(wanted => wanted.id is none) {
+    tx.execute("""
+      insert into {rows} (course_id, name, weight, drops_one, late_penalty_per_day)
+      values ({teacher.course_id()}, {each.name}, {each.weight}, {each.drops_one},
+        {each.late_penalty_per_day})
+      """)
   }
 }
