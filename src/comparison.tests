@@ -44,8 +44,10 @@ test "students, assistants and other heads can't compare sections" {
     expect monday.assistant.client.get(path).status() == 403
     expect other.hana.client.get(path).status() == 404
 
-    // A head who enrolls is only a student there.
+    // A head who's enrolled while the admin has cleared the post is only a student there.
+    course.name_head(none)
     expect course.place(course.hana, monday).status() == 204
+    course.name_head(course.hana.id)
     expect course.hana.client.get(path).status() == 403
 
     expect school.admin().patch("/departments/2", `{"head_id":null}`).status() == 200

@@ -61,6 +61,13 @@ pub fn open_course(name: Str = "Algebra") -> Course {
   }
 }
 
+// The admin fills the post of the course's head, or clears it.
+pub fn Course.name_head(self, head_id: Int?) {
+  department_id = @tess.client.get(@path).int_at("department_id")
+  body = "\{\"head_id\":{head_id.map(id => "{id}") else "null"}}"
+  expect admin().patch("/departments/{department_id}", body).status() == 200
+}
+
 // Sends a statement straight to the scene's database, as no route would.
 pub fn database_refuses(statement: sql.Statement) -> Bool {
   with db.Pool = db.new_pool(), db.Db = test_db.of_scene() {
