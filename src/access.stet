@@ -263,7 +263,11 @@ fn posts_of(account_id: Int) -> sql.Rows<Assistants> {
 }
 
 pub type Enrollments {}
-Enrollments is tables.Shared { name = "enrollment" }
+
+Enrollments is tables.Shared {
+  name = "enrollment"
+  fixed = ["course_id", "student_id"]
+}
 
 fn enrollments_of(account_id: Int) -> sql.Rows<Enrollments> {
   Enrollments.rows().where("student_id = {account_id}").read_only()

@@ -170,5 +170,15 @@ pub Migrations is db.Schema {
       "id <> 1 or token_hash is null",
       message: "That account's token is ADMIN_TOKEN. To replace it, change that setting.",
     ),
+    // A student can't compare sections, so enrolling the head would end their oversight. It's only
+    // about new rows, since the admin may make a head of someone who's enrolled already.
+    db_rules.on_insert(
+      "new_student_is_not_head",
+      "enrollment",
+      """
+        not exists (select 1 from course join department on department.id = course.department_id
+          where course.id = new.course_id and department.head_id = new.student_id)
+        """,
+    ),
   ]
 }

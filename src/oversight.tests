@@ -1,7 +1,8 @@
 // A teacher can't shut the department's head out of their course.
 import keys
+import tasks
 import server/scenarios { Reply }
-import ./school { Course, Person, open_course, with_server }
+import ./school { Course, Person, add_person, database_refuses, open_course, with_server }
 
 with scenarios
 with keys.Keys, KeyChecks = school.test_keys()
@@ -45,5 +46,64 @@ test "a student who's made head stays a student, and once withdrawn can't be enr
 
     course.name_head(course.hana.id)
     expect course.place(sam, monday).status() == 204
+  })
+}
+
+// Hana is the head at first, Tess teaches the course, and Sam has no part in it.
+type Who = hana | tess | sam
+type Step = enroll(Who) | withdraw(Who) | appoint(Who) | dismiss(Who) | make_head(Who) | clear_post
+type Steps = List<Step> where it.size <= 12
+
+test "whatever the teacher does, a head who can compare sections still can" (steps: Steps) {
+  with_server(() => {
+    course = open_course()
+    (monday, people) =
+      (course.open_section("Monday"), [course.hana, course.tess, add_person("Sam")])
+    var head: Who? = Who.hana
+    for step in steps {
+      overseer = head.map(who => people[Int(who)])
+      could_compare = overseer is some(person) and compares(person, course) == 200
+      _ = match step {
+        :enroll(who) => course.place(people[Int(who)], monday)
+        :withdraw(who) => course.withdraw(people[Int(who)])
+        :appoint(who) => course.appoint(people[Int(who)], monday)
+        :dismiss(who) => course.dismiss(people[Int(who)], monday)
+        :make_head(who) => {
+          course.name_head(people[Int(who)].id)
+          head = who
+          continue
+        }
+        :clear_post => {
+          course.name_head(none)
+          head = none
+          continue
+        }
+      }
+
+      if could_compare and overseer is some(person) { expect compares(person, course) == 200 }
+    }
+  })
+}
+
+test "someone who's enrolled and made head at once is a student just if the teacher was told so" {
+  with_server(() => {
+    (course, sam) = (open_course(), add_person("Sam"))
+    monday = course.open_section("Monday")
+    (placed, _) = simulate(
+      only: [],
+      () => tasks.all(() => course.place(sam, monday), () => course.name_head(sam.id)),
+    )
+
+    expect (placed.status() == 204 and compares(sam, course) == 403)
+      or (is_refused_as_head(placed) and compares(sam, course) == 200)
+  })
+}
+
+test "the database refuses to enroll a head, whichever route asks" {
+  with_server(() => {
+    (course, sam) = (open_course(), add_person("Sam"))
+    monday = course.open_section("Monday")
+    expect database_refuses("insert into enrollment values (1, {course.hana.id}, {monday.id})")
+    expect not database_refuses("insert into enrollment values (1, {sam.id}, {monday.id})")
   })
 }
