@@ -6,8 +6,6 @@
   they have another grade if they come back. It could be refused, as it is for an enrolled student,
   but the teacher would then need a way to see and remove such scores. They have none today, though
   one can stop them from lowering the points possible.
-- **May a teacher shut the department's head out of a course?** Enrolling the head as a student does
-  that, and neither the head nor the admin can undo it. Enrolling a head could be left to the admin.
 - **How small a section may a head see?** Any, so the figures for a section of one are that student's
   grade. They could be withheld beneath some size, though the course's figures would need care too.
 - **Is a score that's entered after its assignment's release already released?** It is, so a student
@@ -27,6 +25,7 @@
 7. If I'm told that the target is secured or out of reach, no marks on my open work and the final can
    make that false.
 8. Only my teacher and my own section's assistants can see or change my scores.
+9. As a department's head, I can't be shut out of one of its courses by its teacher.
 
 ## Other rules
 
@@ -44,9 +43,10 @@
 - Scores are released an assignment at a time, and can be withheld again. A score that's entered or
   changed after its release is seen at once. Being late, missing or excused is hidden like a score.
 - Students see every assignment's title and points possible, released or not.
-- A course has one teacher, who is whoever created it, and any teacher may enroll any account.
+- A course has one teacher, who is whoever created it, and any teacher may enroll any account but
+  that of the department's head.
 - Students, assistants and heads need only a member's account. A student can't teach or assist in
-  the same course, and a head who's enrolled in a course is only a student there.
+  the same course.
 - A head who assists gets an assistant's rights in their own sections, but still can't compare
   unreleased scores. A part in one course gives nothing in another.
 - A head sees no student's name or score, though a very small section's figures can give a grade away.

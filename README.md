@@ -67,6 +67,11 @@ These are under `/courses/:course`, and are 404 to anyone who has no part in tha
 | `GET /distribution` | teacher, department head | |
 
 - An assistant reaches only their own sections' students, and a student only themselves.
+- Enrolling the head of the course's own department gets 409, with the code `heads_department`. A head
+  who really takes a course needs the admin, who can clear the post (`"head_id":null`) while the teacher
+  enrolls them, and then restore it.
+- A head who's already enrolled in a course is only a student there, so they can't compare its sections
+  until the teacher withdraws them. They can still be moved to another section.
 - Grades and distributions use released scores. With `?scores=all` they use unreleased ones too,
   which is for the teacher, and for assistants on `/grades`.
 - On `/grades` and `/grades/:account`, `?target=85` replaces the course's target.
@@ -148,13 +153,16 @@ has loaded, and stop before a reply is written as JSON. They say nothing of timi
 
 The database refuses any write after which a course's weights wouldn't add up to 100, a score would
 be above its points possible, a course would have two finals, a student would be on its staff, or
-account 1 would have a token besides `ADMIN_TOKEN`.
+account 1 would have a token besides `ADMIN_TOKEN`. It also refuses a new enrollment of a department's
+head in one of its courses.
 
 ## What's only tested
 
 - Who may see and change what. src/access.tests tries each route but the admin's as a stranger, in
   each role and after leaving, and checks which scores a caller's SQL can reach. src/two_parts.tests
   has the people who have two parts.
+- That a head keeps their access as a teacher enrolls, withdraws, appoints and dismisses people, in
+  src/oversight.tests.
 - That no status, header or body tells a student or a head of an unreleased score, or tells a classmate
   or another section's assistant of any. src/secrecy.tests finds the GET routes and any new write
   itself. Of today's writes, it sends the four whose answers depend on scores.

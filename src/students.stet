@@ -44,11 +44,26 @@ pub fn list_students(
 
 data Placement is Json { section_id: Int }
 
+// A head who's already enrolled has no oversight of the course to lose, and may still be moved.
+fn would_shut_out_head(teacher: Teacher, edit tx: Tx, student: Int) -> Bool {
+  tx.one<Int>("""
+    select department.id
+    from {teacher.course()} join {access.departments()} on department.id = course.department_id
+    where department.head_id = {student}
+      and not exists (select 1 from {teacher.enrollments()} where enrollment.student_id = {student})
+    """)
+    is not none
+}
+
 // A student who's already enrolled moves to that section, and keeps their scores.
 fn enroll(teacher: Teacher, edit tx: Tx, student: Int, placement: Placement) {
   _ = error.found(tx.one<Int>("select id from {teacher.accounts()} where id = {student}"))
   found = tx.one<Int>("select id from {teacher.sections()} where id = {placement.section_id}")
   section_id = error.check_field("section_id", found, "isn't a section of this course")
+  if would_shut_out_head(teacher, edit tx, student) {
+    fail error.conflict("That person heads the course's department.", code: "heads_department")
+  }
+
   tx.execute("""
     insert into {teacher.enrollments()} (course_id, student_id, section_id)
     values ({teacher.course_id()}, {student}, {section_id})
