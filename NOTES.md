@@ -2,17 +2,7 @@
 
 ## Open questions about the spec
 
-- **May deleting an assignment erase a withdrawn student's score?** It does, with no warning, so
-  they have another grade if they come back. It could be refused, as it is for an enrolled student,
-  but the teacher would then need a way to see and remove such scores. They have none today, though
-  one can stop them from lowering the points possible.
-- **How small a section may a head see?** Any, so the figures for a section of one are that student's
-  grade. They could be withheld beneath some size, though the course's figures would need care too.
-- **Is a score that's entered after its assignment's release already released?** It is, so a student
-  sees an assistant's late entry or slip at once. Each could wait for the teacher instead.
-- **May the admin act as anyone?** They can, by issuing that person's token, and so can read or change
-  any score. The person only sees their own token stop working. Ruling it out takes another way to
-  sign in.
+None.
 
 ## Rules that must always hold
 
@@ -49,11 +39,14 @@
   the same course.
 - A head who assists gets an assistant's rights in their own sections, but still can't compare
   unreleased scores. A part in one course gives nothing in another.
-- A head sees no student's name or score, though a very small section's figures can give a grade away.
-- The admin has no part in other people's courses, but can issue anyone's token. That ends their last.
-  Account 1 is refused one, since its only token is `ADMIN_TOKEN`, which changes with that setting.
+- A head sees no student's name or score. They see a section of any size, so the figures for a section
+  of one are that student's grade.
+- The admin has no part in other people's courses, but is trusted to issue anyone's token, and so could
+  act as them. A new token ends their last.
+- Account 1 is refused a new token, since its only one is `ADMIN_TOKEN`, which changes with that setting.
 - A student who moves to another section keeps their scores. One who's withdrawn gets them back if
-  they're enrolled again, except for assignments that were deleted meanwhile.
+  they're enrolled again.
+- A deleted assignment is gone for everyone. Withdrawn students' scores go with it, with no warning.
 - `PUT /categories` removes the categories that it leaves out. A category that has assignments, an
   assignment that has an enrolled student's score and a section that has students can't be removed.
 - Points possible can't be lowered beneath a score, even a withdrawn student's. Changing them doesn't

@@ -111,3 +111,24 @@ test "a grade is judged by its course's target, unless the request names another
     expect course.tess.client.post("/courses", body).json_at("target_grade") == "85.00"
   })
 }
+
+test "a deleted assignment is gone for a withdrawn student too" {
+  with_server(() => {
+    course = open_course()
+    monday = course.open_section("Monday")
+    (tess, sam) = (course.tess, course.add_student("Sam", monday))
+    (kept, deleted) = (course.assign(course.quizzes, 10), course.assign(course.quizzes, 10))
+    for (quiz, points) in [(kept, 8), (deleted, 9)] {
+      course.release(quiz)
+      expect tess.enter(quiz, sam, graded(points)).status() == 204
+    }
+
+    // Each score was entered after its release, and is seen at once.
+    path = "{course.path}/grades/{sam.id}"
+    expect sam.client.get(path).json_at("grade") == "85.00"
+
+    expect course.withdraw(sam).status() == 204 and tess.client.delete(deleted).status() == 204
+    expect course.place(sam, monday).status() == 204
+    expect sam.client.get(path).json_at("grade") == "80.00"
+  })
+}
