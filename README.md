@@ -55,7 +55,7 @@ These are under `/courses/:course`, and are 404 to anyone who has no part in tha
 |-|-|-|
 | `GET` the course, `/categories`, `/sections`, `/assignments` | anyone in it | |
 | `PATCH` the course | teacher | `title`, `target_grade` |
-| `PUT /categories` | teacher | `categories`, each with `id`?, `name`, `weight`, `drops_one`?, `late_penalty_per_day`? |
+| `PUT /categories` | teacher | `categories`, each with `id`?, `name`, `weight`, `drops_one`?, `more_to_come`?, `late_penalty_per_day`? |
 | `POST /sections`, `DELETE /sections/:id` | teacher | `name` |
 | `PUT`, `DELETE /sections/:id/assistants/:account` | teacher | |
 | `PUT`, `DELETE /students/:account` | teacher | `section_id` |

@@ -22,6 +22,7 @@ pub data Stored is Json, Row {
   name: Text,
   weight: Weight,
   drops_one: Bool,
+  more_to_come: Bool,
   late_penalty_per_day: Percent,
 }
 
@@ -37,6 +38,7 @@ pub data Wanted is Json {
   name: Name,
   weight: Weight,
   drops_one: Bool = false,
+  more_to_come: Bool = false,
   late_penalty_per_day: Percent = 0,
 }
 
@@ -80,16 +82,16 @@ pub fn save(teacher: Teacher, edit tx: Tx, scheme: Scheme) {
     id = each.id else continue
     tx.must_change("""
       update {rows} set name = {each.name}, weight = {each.weight}, drops_one = {each.drops_one},
-        late_penalty_per_day = {each.late_penalty_per_day}
+        more_to_come = {each.more_to_come}, late_penalty_per_day = {each.late_penalty_per_day}
       where id = {id}
       """)
   }
 
   for each in scheme.filter(wanted => wanted.id is none) {
     tx.execute("""
-      insert into {rows} (course_id, name, weight, drops_one, late_penalty_per_day)
+      insert into {rows} (course_id, name, weight, drops_one, more_to_come, late_penalty_per_day)
       values ({teacher.course_id()}, {each.name}, {each.weight}, {each.drops_one},
-        {each.late_penalty_per_day})
+        {each.more_to_come}, {each.late_penalty_per_day})
       """)
   }
 }

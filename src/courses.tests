@@ -1,6 +1,8 @@
 import keys
-import server/scenarios
+import server/scenarios { Reply }
 import server/test_db
+import ./database
+import ./main
 import ./school { open_course, add_person, course_body, database_refuses, with_server }
 
 with scenarios
@@ -53,11 +55,57 @@ test "categories are changed, added and removed together" {
     listed = course.tess.client.put(path, body)
     expect listed.int_at("categories.size") == 2 and listed.text_at("categories.1.name") == "Labs"
     expect listed.json_at("categories.0")
-      == `{"id":3,"name":"Tests","weight":75.00,"drops_one":false,"late_penalty_per_day":0.00}`
+      == `{"id":3,"name":"Tests","weight":75.00,"drops_one":false,"more_to_come":false,`
+        + `"late_penalty_per_day":0.00}`
 
     // That id is one of the other course's.
     expect course.tess.client.put(path, body.replace(`"id":3`, `"id":4`)).status() == 404
     expect course.tess.client.get(path).body == listed.body
+  })
+}
+
+fn more_to_come_in(listed: Reply) -> List<Text> {
+  List.filled_by(
+    listed.int_at("categories.size"),
+    at => listed.json_at("categories.{at}.more_to_come"),
+  )
+}
+
+test "a teacher says which categories have more to come, and one that doesn't say has none" {
+  with_server(() => {
+    tess = open_course().tess.client
+    scheme = `[{"name":"A","weight":70,"more_to_come":true},{"name":"B","weight":30}]`
+    path = "/courses/{tess.post("/courses", course_body(1, "New", scheme)).int_at("id")}/categories"
+    expect more_to_come_in(tess.get(path)) == ["true", "false"]
+
+    body = `
+      {"categories":[{"id":4,"name":"A","weight":50},
+        {"id":5,"name":"B","weight":30,"more_to_come":true},
+        {"name":"C","weight":20,"more_to_come":true}]}
+      `
+    listed = tess.put(path, body)
+    expect more_to_come_in(listed) == ["false", "true", "true"]
+
+    wrong = each(`"yes"`, "1", "null")
+    expect tess.post("/courses", course_body(1, "Odd", scheme.replace("true", wrong))).status()
+      == 400
+    expect tess.put(path, body.replace("true", wrong)).status() == 400
+    expect tess.get(path).body == listed.body
+  })
+}
+
+// A course and its categories go in by one statement, since its weights always have to add up.
+const old_course: Sql = """
+  insert into department (name) values ('Math');
+  with added as (
+    insert into course (department_id, teacher_id, title, target_grade) values (1, 1, 'Algebra', 60))
+  insert into category (course_id, name, weight, drops_one, late_penalty_per_day)
+    values (1, 'All', 100, true, 0)
+  """
+
+test "a category from before the upgrade has no more to come" {
+  test_db.run(main.main, database.Migrations.steps[..16], inserts: [old_course], () => {
+    expect more_to_come_in(school.admin().get("/courses/1/categories")) == ["false"]
   })
 }
 

@@ -180,5 +180,9 @@ pub Migrations is db.Schema {
           where course.id = new.course_id and department.head_id = new.student_id)
         """,
     ),
+    db.step(
+      "add_more_to_come",
+      "alter table category add column more_to_come boolean not null default false",
+    ),
   ]
 }

@@ -37,7 +37,7 @@ pub data Course { path: Text, hana: Person, tess: Person, homework: Int, quizzes
 
 const scheme: Str = `
   [{"name":"Homework","weight":30,"drops_one":true,"late_penalty_per_day":10},
-   {"name":"Quizzes","weight":20},
+   {"name":"Quizzes","weight":20,"more_to_come":false},
    {"name":"Exams","weight":50}]
   `
 
