@@ -7,7 +7,7 @@ import ./school { Course, Person, excused, graded, missing, open_course, with_se
 with scenarios
 with keys.Keys, KeyChecks = school.test_keys()
 
-// Sam is the course's only student. The homework and the final are released.
+// Sam is the student who's asked about. The homework and the final are released.
 data Term { course: Course, sam: Person, homework: List<Text>, exam: Text }
 
 fn category(id: Int, name: Str, weight: Int, drops_one: Bool = false) -> Text {
@@ -19,9 +19,15 @@ fn category(id: Int, name: Str, weight: Int, drops_one: Bool = false) -> Text {
     .finish()
 }
 
-fn start_term(take course: Course, categories: [Text], homework_count: Size) -> Term {
+fn with_more_to_come(category: Str) -> Text { category.replace("}", `,"more_to_come":true}`) }
+
+fn set_categories(course: Course, categories: [Text]) {
   scheme = "\{\"categories\":[{categories.join(",")}]}"
   expect course.tess.client.put("{course.path}/categories", scheme).status() == 200
+}
+
+fn start_term(take course: Course, categories: [Text], homework_count: Size) -> Term {
+  set_categories(course, categories)
   sam = course.add_student("Sam", course.open_section("Monday"))
   homework = List.filled_by(homework_count, _ => course.assign(course.homework, 10))
   exam = course.assign(course.exams, 100, is_final: true)
@@ -63,8 +69,10 @@ fn Term.grade(self) -> Text {
 // Sam's report has to agree with his row in the teacher's list.
 fn Term.outlook(self, reader: Person, query: Str) -> Text {
   reported = reader.client.get("{@course.path}/grades/{@sam.id}{query}").json_at("final_exam")
-  listed = @course.tess.client.get("{@course.path}/grades{query}").json_at("items.0.final_exam")
-  expect listed == reported
+  listed = @course.tess.client.get("{@course.path}/grades{query}")
+  ids = List.filled_by(listed.int_at("items.size"), at => listed.int_at("items.{at}.student_id"))
+  row = ids.find(@sam.id) else panic("Sam is enrolled")
+  expect listed.json_at("items.{row}.final_exam") == reported
   reported
 }
 
@@ -157,5 +165,82 @@ test "a final that has been marked has no estimate, whatever is open" {
     term.enter(term.exam, graded(50))
     expect term.grade() == "76.66"
     expect term.told() == `{"status":"already_marked"}`
+  })
+}
+
+// ## Categories that have more to come
+
+test "nothing is promised from the first homework, until the teacher says that it's the last" {
+  with_server(() => {
+    course = open_course()
+    (homework, exams) =
+      (category(course.homework, "Homework", 70), category(course.exams, "Final", 30))
+    ann = start_term(course, [with_more_to_come(homework), exams], 1)
+    bea = Term { ..ann, sam: course.add_student("Bea", course.open_section("Friday")) }
+    ann.enter(ann.homework[0], graded(9))
+    bea.enter(bea.homework[0], missing)
+
+    expect ann.grade() == "90.00" and ann.told() == estimate("0.00")
+    expect ann.told("?target=75") == estimate("40.00")
+    expect ann.told("?target=100") == estimate("null")
+    expect ann.told("?target=0") == secured
+    expect bea.grade() == "0.00" and bea.told() == estimate("null")
+    distribution = course.hana.client.get("{course.path}/distribution")
+    expect distribution.json_at("course.mean") == "45.00"
+
+    set_categories(course, [homework, exams])
+    expect ann.grade() == "90.00" and ann.told() == secured
+    expect ann.told("?target=75") == needed("40.00")
+    expect bea.grade() == "0.00" and bea.told() == out_of_reach("30.00")
+    expect course.hana.client.get("{course.path}/distribution").body == distribution.body
+  })
+}
+
+test "a category with more to come may end at 0% or 100%, whatever scores it has" {
+  with_server(() => {
+    course = open_course()
+    categories = [
+      with_more_to_come(category(course.homework, "Homework", 40)),
+      category(course.quizzes, "Midterm", 40),
+      category(course.exams, "Final", 20),
+    ]
+
+    term = start_term(course, categories, 1)
+    midterm = term.add_midterm()
+    course.release(midterm)
+    term.enter(term.homework[0], graded(5))
+    term.enter(midterm, graded(80))
+    expect term.grade() == "65.00" and term.told() == estimate("40.00")
+    expect term.told("?target=32") == secured
+    expect term.told("?target=32.01") == estimate("0.00")
+    expect term.told("?target=92") == estimate("null")
+    expect term.told("?target=92.01") == out_of_reach("92.00")
+  })
+}
+
+test "a category with more to come is open even if it holds the final" {
+  with_server(() => {
+    course = open_course()
+    categories = [
+      category(course.homework, "Homework", 40),
+      with_more_to_come(category(course.exams, "Exams", 60)),
+    ]
+
+    term = start_term(course, categories, 1)
+    midterm = course.assign(course.exams, 100)
+    term.enter(term.homework[0], graded(10))
+
+    // Its scores are hidden like any others until they're released.
+    term.enter(midterm, graded(80))
+    expect term.grade() == "100.00" and term.told("?target=70") == estimate("50.00")
+
+    course.release(midterm)
+    expect term.grade() == "88.00" and term.told() == estimate("0.00")
+    expect term.told("?target=40") == secured
+    expect term.told("?target=40.01") == estimate("0.00")
+    expect term.told("?target=70") == estimate("20.00")
+
+    term.enter(term.exam, graded(50))
+    expect term.grade() == "79.00" and term.told() == `{"status":"already_marked"}`
   })
 }
