@@ -38,6 +38,7 @@ pub fn load_syllabus(caller: Participant, edit tx: Tx) -> List<Policy> {
     name: stored.name,
     weight: stored.weight,
     drops_one: stored.drops_one,
+    more_to_come: stored.more_to_come,
     late_penalty_per_day: stored.late_penalty_per_day,
     assignments: listed.filter(each => each.category_id == stored.id.value).map(each => Assignment {
       id: each.id.value,

@@ -32,9 +32,17 @@ def is_empty(category, assignments):
     return all(a["category_id"] != category["id"] for a in assignments)
 
 
-def model_grade(assignments, marks, empty_counts_as=None):
+def is_open(category, assignments):
+    return category.get("more_to_come", False) or is_empty(category, assignments)
+
+
+def model_grade(assignments, marks, open_counts_as=None):
     weights, options = [], []
     for category in CATEGORIES:
+        if is_open(category, assignments) and open_counts_as is not None:
+            weights.append(Fraction(category["weight"]))
+            options.append([open_counts_as])
+            continue
         counted = [
             (earned(marks[a["id"]], a["points_possible"], category), a)
             for a in assignments
@@ -42,9 +50,6 @@ def model_grade(assignments, marks, empty_counts_as=None):
             and a["id"] in marks
             and marks[a["id"]]["status"] != "excused"
         ]
-        if is_empty(category, assignments) and empty_counts_as is not None:
-            weights.append(Fraction(category["weight"]))
-            options.append([empty_counts_as])
         if not counted:
             continue
         kept = [counted]
@@ -64,17 +69,17 @@ def model_outlook(assignments, marks, target):
         return {"status": "already_marked"}
     unmarked = [a for a in assignments if a["id"] not in marks]
     zeros = {a["id"]: graded(0) for a in unmarked}
-    if model_grade(assignments, {**marks, **zeros}, empty_counts_as=0) >= target:
+    if model_grade(assignments, {**marks, **zeros}, open_counts_as=0) >= target:
         return {"status": "secured"}
     full_marks = {a["id"]: graded(a["points_possible"]) for a in unmarked}
-    best = model_grade(assignments, {**marks, **full_marks}, empty_counts_as=1)
+    best = model_grade(assignments, {**marks, **full_marks}, open_counts_as=1)
     if best < target:
         return {"status": "out_of_reach", "best_grade": best}
 
     tries = (Fraction(hundredths, 100) for hundredths in range(int(final["points_possible"] * 100) + 1))
     enough = (p for p in tries if model_grade(assignments, {**marks, final["id"]: graded(p)}) >= target)
-    is_open = unmarked != [final] or any(is_empty(category, assignments) for category in CATEGORIES)
-    status = "estimate" if is_open else "needed"
+    has_open_work = unmarked != [final] or any(is_open(category, assignments) for category in CATEGORIES)
+    status = "estimate" if has_open_work else "needed"
     return {"status": status, "points": next(enough, None), "points_possible": final["points_possible"]}
 
 
@@ -209,7 +214,14 @@ with running():
     with_open_work = {"secured", "out_of_reach", "estimate", "already_marked"}
     assert compare_with_model() == with_open_work | {"needed"}
 
-    # A category with no assignments is open to everyone.
+    # A category with more to come is open to everyone. The last of these holds the final.
+    for category in CATEGORIES:
+        category["more_to_come"] = True
+        call(teacher, "PUT", f"{course}/categories", {"categories": CATEGORIES})
+        assert compare_with_model() == with_open_work
+        del category["more_to_come"]
+
+    # So is a category with no assignments.
     CATEGORIES[0]["weight"] -= 10
     CATEGORIES.append({"name": "Project", "weight": 10, "drops_one": True, "late_penalty_per_day": 0})
     saved = call(teacher, "PUT", f"{course}/categories", {"categories": CATEGORIES})

@@ -14,6 +14,7 @@ pub data Work {
 pub data Category {
   weight: Weight,
   drops_one: Bool,
+  more_to_come: Bool,  // The teacher has said that more assignments will be set.
   late_penalty_per_day: Percent,
   work: List<Work>,
 }

@@ -188,6 +188,9 @@ pub fn outlook(categories: [Category], target: Percent) -> Outlook {
     }
   }
 
+  // While more work is to come, the final can't be all that decides.
+  claim if categories.any(each => each.more_to_come) { result is not :needed(..) }
+
   place = find_final(categories) else return :no_final
   exam = categories[place.category].work[place.work]
   if exam.mark is not none { return :already_marked }

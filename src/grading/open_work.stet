@@ -16,12 +16,13 @@ spec fn work_may_become(now: Work, later: Work) -> Bool {
     and (now.mark is none or later.mark == now.mark)
 }
 
-// A category that has no assignments may get any number of them, with any marks.
+// A category that has no assignments, or has more to come, may end with any work and any marks.
 spec fn category_may_become(now: Category, later: Category) -> Bool {
   later.weight == now.weight
     and later.drops_one == now.drops_one
     and later.late_penalty_per_day == now.late_penalty_per_day
     and (now.work.size == 0
+      or now.more_to_come
       or (later.work.size == now.work.size
         and every at in 0..now.work.size { work_may_become(now.work[at], later.work[at]) }))
 }

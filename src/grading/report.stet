@@ -19,6 +19,7 @@ pub data Policy {
   name: Text,
   weight: Weight,
   drops_one: Bool,
+  more_to_come: Bool,
   late_penalty_per_day: Percent,
   assignments: List<Assignment>,
 }
@@ -46,6 +47,7 @@ pub fn sheet(syllabus: [Policy], entered: Marks, view: View) -> List<Category> {
   syllabus.map(policy => Category {
     weight: policy.weight,
     drops_one: policy.drops_one,
+    more_to_come: policy.more_to_come,
     late_penalty_per_day: policy.late_penalty_per_day,
     work: policy.assignments.map(assignment => Work {
       assignment_id: assignment.id,
@@ -59,6 +61,7 @@ pub fn sheet(syllabus: [Policy], entered: Marks, view: View) -> List<Category> {
 spec fn is_filled_in(filled: Category, policy: Policy, entered: Marks, view: View) -> Bool {
   filled.weight == policy.weight
     and filled.drops_one == policy.drops_one
+    and filled.more_to_come == policy.more_to_come
     and filled.late_penalty_per_day == policy.late_penalty_per_day
     and filled.work.size == policy.assignments.size
     and every at, assignment in policy.assignments {

@@ -12,6 +12,7 @@ fn one_category(assignments: List<Assignment>) -> List<Policy> {
       name: "All",
       weight: 100,
       drops_one: true,
+      more_to_come: false,
       late_penalty_per_day: 10,
       assignments,
     },

@@ -13,7 +13,7 @@ pub fn scored(points: Points, possible: PointsPossible) -> Work {
 pub fn as_final(work: Work) -> Work { Work { ..work, is_final: true } }
 
 pub fn keeping(work: List<Work>, weight: Weight = 100) -> Category {
-  Category { weight, drops_one: false, late_penalty_per_day: 10, work }
+  Category { weight, drops_one: false, more_to_come: false, late_penalty_per_day: 10, work }
 }
 
 pub fn dropping(work: List<Work>, weight: Weight = 100) -> Category {
