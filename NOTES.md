@@ -13,7 +13,8 @@ None.
 5. Each category counts for its share of my grade, and the shares add up to 100.
 6. If I get the mark that I'm told is `needed` on the final, I reach the target. No lower mark would do.
 7. If I'm told that the target is secured or out of reach, no marks on my open work and the final can
-   make that false.
+   make that false. Nor can any assignments that are added to a category with `more_to_come`, or any
+   marks on them.
 8. Only my teacher and my own section's assistants can see or change my scores.
 9. As a department's head, I can't be shut out of one of its courses by its teacher.
 

@@ -85,15 +85,16 @@ These are under `/courses/:course`, and are 404 to anyone who has no part in tha
 ## What a student is told about the final
 
 Work is *open* if it's an assignment, other than the final, that has no score among those that the
-request uses. So an unreleased score is open to a student. A category with no assignments is open too.
+request uses. So an unreleased score is open to a student. A category is open too if it has no
+assignments, or has `more_to_come`.
 
 A grade's `final_exam.status` is the first of these that fits. Drops apply as usual in each.
 
 | Status | When | With |
 |-|-|-|
 | `no_final`, `already_marked` | There's no final, or it has a score among those used. | |
-| `secured` | Zero on the final and on all open work reaches the target. An empty category counts as 0%. | |
-| `out_of_reach` | Full marks on them fall short. An empty category counts as 100%. | `best_grade`, rounded down |
+| `secured` | Zero on the final and on all open work reaches the target. An open category counts as 0%. | |
+| `out_of_reach` | Full marks on them fall short. An open category counts as 100%. | `best_grade`, rounded down |
 | `needed` | No work is open. | `points`, `points_possible` |
 | `estimate` | Some work is open. | `points`, `points_possible` |
 
@@ -101,9 +102,20 @@ A grade's `final_exam.status` is the first of these that fits. Drops apply as us
 the running grade does, so it promises nothing. It's 0 if a zero would do, and null if full marks
 wouldn't.
 
-The service can't know of assignments that will be added to a category that already has some, or of
-scores that will be changed. Either can make any of these answers false, as can a change to the
-weights, the drops, the penalties or the points possible.
+**Teachers: turn `more_to_come` on for any category that will get more assignments,** such as homework
+that's set week by week, and turn it off once the last one has been added. While it's on:
+
+- The category counts as 0% for `secured` and as 100% for `out_of_reach`, whatever scores it has and
+  even if it holds the final, since nobody knows how many points are still to be set.
+- Nobody in the course is told `needed`. An `estimate` uses the scores that the category has so far.
+- Running grades, subtotals, drops and distributions are the same as with it off.
+
+It's false when it's left out, so send it again with each `PUT /categories`.
+
+Assignments can be added to any category, but the service can't know of those that will be added to one
+that already has some and doesn't have `more_to_come`. Nor can it know of scores that will be changed.
+Either can make any of these answers false, as can a change to the weights, the drops, the penalties or
+the points possible.
 
 ## What's proved
 
@@ -124,10 +136,12 @@ has loaded, and stop before a reply is written as JSON. They say nothing of timi
 - `final_exam` is the first status in the table above that fits, with the figures that it describes.
 - A target that's `secured` is reached however the term ends, and one that's `out_of_reach` isn't:
   no ending beats `best_grade`. In an ending, the final and each piece of open work may get any mark,
-  be late, missing or excused, or stay unmarked, and an empty category may get any assignments. An
-  ending in which no work counts at all has no grade, and isn't covered.
+  be late, missing or excused, or stay unmarked, and a category that's empty or has `more_to_come`
+  may get any assignments, with any marks. An ending in which no work counts at all has no grade, and
+  isn't covered.
 - A student who's told a mark is `needed` reaches the target just when their final earns that mark or
   more, after any late penalty. That doesn't cover a final that's excused or never marked.
+  Nobody is told `needed` while a category has `more_to_come`.
 
 **What's shown**
 

@@ -132,16 +132,17 @@ fn least_mark(categories: [Category], place: Place, target: Percent) -> Points? 
   Hundredths.units(enough)
 }
 
-// Work is open if it has no mark and isn't the final. So is a category that has no assignments.
+// Work is open if it has no mark and isn't the final. So is a category that has no assignments, or
+// has more to come.
 fn has_open_work(categories: [Category], final: Place) -> Bool {
   claim result != every at, each in categories {
-    each.work.size > 0 and every position, work in each.work {
+    each.work.size > 0 and not each.more_to_come and every position, work in each.work {
       work.mark is not none or (at == final.category and position == final.work)
     }
   }
 
   any at, each in categories {
-    each.work.is_empty() or any position, work in each.work {
+    open_work.is_open(each) or any position, work in each.work {
       work.mark is none and (at != final.category or position != final.work)
     }
   }
@@ -213,6 +214,7 @@ pub fn outlook(categories: [Category], target: Percent) -> Outlook {
     exam.possible.units,
   )
 
+  prove grade_with(categories, place, exam.possible.units) >= best_grade
   prove least is not none  // So the panic can't be reached.
   points = least else panic("with no open work, full marks on the final give the best grade")
   :needed(Needed { points, points_possible: exam.possible })

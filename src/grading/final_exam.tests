@@ -56,3 +56,19 @@ test "work beside the final can be open, and changes which score is dropped" {
   expect outlook(exams, 30.01) == estimates(0.02, 100)
   expect outlook(exams, 100) == estimates(100, 100)  // The 60 is dropped.
 }
+
+fn with_more_to_come(category: Category) -> Category { Category { ..category, more_to_come: true } }
+
+test "a category with more to come is open, even if all that counts in it has full marks" {
+  work: List<Work> = [each(marked(:missing, 10), marked(:excused, 10)), scored(10, 10)]
+  course = [with_more_to_come(dropping(work, 60)), keeping([as_final(marked(none, 50))], 40)]
+  expect outlook(course, 0) == :secured
+  expect outlook(course, 0.01) is :estimate(_)
+  expect outlook(course, 100) == estimates(50, 50)
+}
+
+test "a course's only category may have more to come, and then nothing is promised" {
+  course = [with_more_to_come(keeping([scored(90, 100), as_final(marked(none, 100))]))]
+  expect outlook(course, 0.01) == estimates(0, 100)
+  expect outlook(course, 100) == estimates(none, 100)
+}

@@ -16,13 +16,15 @@ spec fn work_may_become(now: Work, later: Work) -> Bool {
     and (now.mark is none or later.mark == now.mark)
 }
 
-// A category that has no assignments, or has more to come, may end with any work and any marks.
+// Nobody knows how many points are still to be set in such a category.
+spec fn may_grow(category: Category) -> Bool { category.work.size == 0 or category.more_to_come }
+
+// So it may end with any assignments, and any marks on them.
 spec fn category_may_become(now: Category, later: Category) -> Bool {
   later.weight == now.weight
     and later.drops_one == now.drops_one
     and later.late_penalty_per_day == now.late_penalty_per_day
-    and (now.work.size == 0
-      or now.more_to_come
+    and (may_grow(now)
       or (later.work.size == now.work.size
         and every at in 0..now.work.size { work_may_become(now.work[at], later.work[at]) }))
 }
@@ -31,12 +33,13 @@ pub spec fn may_end_as(now: [Category], ending: [Category]) -> Bool {
   ending.size == now.size and every at in 0..now.size { category_may_become(now[at], ending[at]) }
 }
 
-// Every piece of work has a mark, and each new one is that extreme's, on time.
+// Every piece of work has a mark, and each new one is that extreme's, on time. In a category that
+// may grow, they're all new.
 spec fn is_finished_at(now: Category, later: Category, extreme: Extreme) -> Bool {
   category_may_become(now, later)
-    and later.work.size == max(now.work.size, 1)
+    and later.work.size == (if may_grow(now) { 1 } else { now.work.size })
     and every at, work in later.work {
-      (at < now.work.size and now.work[at].mark is not none)
+      (not may_grow(now) and now.work[at].mark is not none)
         or (work.mark is some(:graded(on_time))
           and on_time.points.units == if extreme is :zero { 0 } else { work.possible.units })
     }
@@ -54,13 +57,16 @@ fn finish_work(work: Work, extreme: Extreme) -> Work {
   Work { ..work, mark: :graded(OnTime { points }) }
 }
 
-// One assignment stands for all that an empty category will get, so that it ends at 0% or 100%.
+pub fn is_open(category: Category) -> Bool { category.work.is_empty() or category.more_to_come }
+
+// One assignment stands for all of an open category's work, so that it ends at 0% or 100%. What's
+// still to be set could outweigh any scores that it has.
 const stand_in = Work { assignment_id: 0, possible: 1 }
 
 fn finish_category(now: Category, extreme: Extreme) -> Category {
   claim is_finished_at(now, result, extreme)
 
-  if now.work.is_empty() {
+  if is_open(now) {
     return Category { ..now, work: [finish_work(stand_in, extreme)] }
   }
 
@@ -87,7 +93,7 @@ proof fn category_is_between(now: Category, later: Category, worst: Category, be
   claim is_no_worse(later.standing().tally, worst.standing().tally)
   claim is_no_worse(best.standing().tally, later.standing().tally)
 
-  if now.work.size > 0 {
+  if not may_grow(now) {
     fairness.category_never_falls(worst, later)
     fairness.category_never_falls(later, best)
   }
