@@ -51,6 +51,19 @@ with running():
     timed(teacher, "PUT", f"{course}/students/4", {"section_id": 1})
     timed(teacher, "PUT", f"{course}/categories", call(teacher, "GET", f"{course}/categories"))
 
+    # With more to come in every category, no target is secured or out of reach.
+    scheme = [{**each, "more_to_come": True} for each in call(teacher, "GET", f"{course}/categories")["categories"]]
+    timed(teacher, "PUT", f"{course}/categories", {"categories": scheme})
+    report = timed(teacher, "GET", f"{course}/grades/4")
+    listed = timed(teacher, "GET", f"{course}/grades?target={float(report['grade'])}")["items"]
+    assert [each["final_exam"]["status"] for each in listed] == ["estimate"] * 100
+    assert listed[0]["final_exam"]["points"] > 0
+    assert timed(head, "GET", f"{course}/distribution")["course"]["students"] == 5000
+
+    # A new enrollment is checked against the department's head.
+    call(teacher, "DELETE", f"{course}/students/4")
+    timed(teacher, "PUT", f"{course}/students/4", {"section_id": 1})
+
     def mark_final(student):
         call(teacher, "PUT", f"{course}/assignments/300/scores/{student}", {"status": "missing"})
 
