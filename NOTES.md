@@ -16,7 +16,8 @@ None.
    make that false. Nor can any assignments that are added to a category with `more_to_come`, or any
    marks on them.
 8. Only my teacher and my own section's assistants can see or change my scores.
-9. As a department's head, I can't be shut out of one of its courses by its teacher.
+9. As a department's head, I can't be shut out of one of its courses by its teacher. But in one that
+   I'm already enrolled in, I stay only a student until I'm withdrawn.
 
 ## Other rules
 
