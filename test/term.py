@@ -161,7 +161,7 @@ def random_marks():
     return {a["id"]: random_mark(a) for a in assignments if rng.random() < 0.8}
 
 
-def compare_with_model():
+def compare_with_model(targets=(30, 70)):
     """Checks every student's figures, and returns the kinds of outlook that came up."""
     outlooks = set()
     for section in sections:
@@ -172,7 +172,7 @@ def compare_with_model():
             assert summary["final_exam"] == model_outlook(assignments, student["marks"], 60), student
 
             seen = released_marks(student)
-            target = rng.randint(30, 70)
+            target = rng.randint(*targets)
             report = call(student["token"], "GET", f"{course}/grades/{student['id']}?target={target}")
             assert report["grade"] == model_grade(assignments, seen), student
             assert report["final_exam"] == model_outlook(assignments, seen, target), student
@@ -214,11 +214,12 @@ with running():
     with_open_work = {"secured", "out_of_reach", "estimate", "already_marked"}
     assert compare_with_model() == with_open_work | {"needed"}
 
-    # A category with more to come is open to everyone. The last of these holds the final.
+    # A category with more to come is open to everyone. The last of these holds the final. It then takes
+    # a very low target to be secured, or a very high one to be out of reach.
     for category in CATEGORIES:
         category["more_to_come"] = True
         call(teacher, "PUT", f"{course}/categories", {"categories": CATEGORIES})
-        assert compare_with_model() == with_open_work
+        assert compare_with_model(targets=(0, 100)) == with_open_work
         del category["more_to_come"]
 
     # So is a category with no assignments.
