@@ -2,11 +2,14 @@
 
 ## Open questions about the spec
 
-None.
+- Will the registrar open the list in a spreadsheet? The ticket asks for RFC 4180 and for just what the
+  report says, so names, sections and letters are written as they are. A spreadsheet would run one that
+  begins with `=`, `+`, `-` or `@` as a formula. Only the admin and the course's teacher can write them.
 
 ## Rules that must always hold
 
-1. I never see a score that hasn't been released, and nothing that I'm told depends on one.
+1. I never see a score that hasn't been released, and nothing that I'm told, my letter included, depends
+   on one.
 2. The score that's dropped is the one whose removal helps me most, and a drop never lowers my grade.
 3. Work that I'm excused from counts in neither my points earned nor my points possible.
 4. Late work loses what the course says and no more, and is never worse than handing nothing in.
@@ -18,10 +21,15 @@ None.
 8. Only my teacher and my own section's assistants can see or change my scores.
 9. As a department's head, I can't be shut out of one of its courses by its teacher. But in one that
    I'm already enrolled in, I stay only a student until I'm withdrawn.
+10. Once my standing is `final`, my grade and letter can't change unless the teacher reopens the course,
+    and the registrar's list says what my report does.
+11. My final grade leaves out no assignment, except those that are excused or dropped.
 
 ## Other rules
 
 - Each course has a `target_grade` (60 unless the teacher sets it), and a request may name another.
+- Letters are compared exactly, so `a` isn't `A`. An empty `?target_letter=` is left out, as an empty
+  `?target=` is.
 - Each category has a percentage of the points possible that's taken off for each day late. The
   assistant gives the number of days, so there are no due dates.
 - The final exam is never dropped, even in a category that drops a score.
@@ -55,5 +63,10 @@ None.
   scale the scores.
 - A distribution has ten bands of 10%, and 100 is in the last. Its mean and median are rounded down,
   and leave out the students who have no grade. A withdrawn student is in none of its figures.
+- A student who's listed twice as incomplete counts once, and one who has every score may be listed.
+- `PUT /closing` gives 400 for an id that isn't enrolled, before `course_closed`, before `not_ready`.
+- In a closed course, a body that can't be read is still 400, and a score is still 404 if its student or
+  assignment isn't one that the caller can reach. A write from before the closing that's repeated with
+  its `Idempotency-Key` gets its first reply.
 - A course may have 50 categories, 300 assignments, 500 sections and 5,000 students. Numbers have two
   decimal places, points go up to 100,000, days late to 10,000, and names to 200 characters.
