@@ -14,6 +14,7 @@ import server/tables
 import server/verbs
 import ./grading/marks { Percent }
 import ./grading/report { View }
+import ./grading/scale { Scale }
 
 // ## Callers
 
@@ -171,10 +172,13 @@ pub fn create_course(
   department_id: Int,
   title: Str,
   target_grade: Percent,
+  letters: Scale,
 ) -> Teacher {
   course_id = row.required(tx.execute_one<Int>("""
-    insert into {Courses.rows()} (department_id, teacher_id, title, target_grade)
-    values ({department_id}, {account_id(teacher.caller)}, {title}, {target_grade}) returning id
+    insert into {Courses.rows()} (department_id, teacher_id, title, target_grade, letters)
+    values ({department_id}, {account_id(teacher.caller)}, {title}, {target_grade},
+      {json.AsText(letters)})
+    returning id
     """))
 
   Teacher { participant: admit_to(course_id, account_id(teacher.caller), edit tx) }

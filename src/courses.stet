@@ -11,6 +11,7 @@ import ./access { AnyTeacher, Courses, Participant, Teacher }
 import ./accounts { Name, Paging }
 import ./categories { Scheme }
 import ./grading/marks { Percent }
+import ./grading/scale { Scale }
 
 pub fn add_routes(edit router: http.Router<Text>) {
   router.read("GET /courses", list_courses)
@@ -25,7 +26,11 @@ pub data Course is Json, Row {
   teacher_id: Int,
   title: Text,
   target_grade: Percent,
+  letters: json.AsText<Scale>,
 }
+
+// The letters are part of the course's row, so they have no ids of their own.
+pub Course is row_ids.Searchable { skip letters }
 
 fn list_courses(caller: SignedIn<Text>, paging: Paging) -> Page<Course> {
   db.page<Course>(access.courses_of(caller), "id", paging.page())
@@ -39,23 +44,26 @@ data NewCourse is Json {
   department_id: Int,
   title: Name,
   target_grade: Percent = 60,
+  letters: Scale = scale.usual,
   categories: Scheme,
 }
 
 fn add_course(caller: AnyTeacher, edit tx: Tx, new: NewCourse) -> Created<Course> {
   found = tx.one<Int>("select id from {access.departments()} where id = {new.department_id}")
   department_id = error.check_field("department_id", found, "isn't a department")
-  teacher = access.create_course(caller, edit tx, department_id, new.title, new.target_grade)
+  teacher =
+    access.create_course(caller, edit tx, department_id, new.title, new.target_grade, new.letters)
   categories.save(teacher, edit tx, new.categories)
   Created(show_course(teacher.participant, edit tx))
 }
 
-data Details is Json, Row { title: Name, target_grade: Percent }
+data Details is Json, Row { title: Name, target_grade: Percent, letters: json.AsText<Scale> }
 
 fn change_course(teacher: Teacher, edit tx: Tx, patch: http.Patch<Details>) -> Course {
   details = patch.applied_to(row.required(tx.one<Details>("select * from {teacher.course()}")))
   row.required(tx.execute_one<Course>("""
-    update {teacher.course()} set title = {details.title}, target_grade = {details.target_grade}
+    update {teacher.course()} set title = {details.title}, target_grade = {details.target_grade},
+      letters = {details.letters}
     where true returning *
     """))
 }

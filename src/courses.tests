@@ -8,6 +8,9 @@ import ./school { open_course, add_person, course_body, database_refuses, with_s
 with scenarios
 with Keys, keys.KeyChecks = school.test_keys()
 
+const usual_letters: Text = `[{"letter":"A","from":90.00},{"letter":"B","from":80.00},`
+  + `{"letter":"C","from":70.00},{"letter":"D","from":60.00},{"letter":"F","from":0.00}]`
+
 test "a course is seen by its teacher and its head, and changed only by its teacher" {
   with_server(() => {
     (course, other) = (open_course(), open_course("Biology"))
@@ -22,7 +25,8 @@ test "a course is seen by its teacher and its head, and changed only by its teac
     expect course.hana.client.patch(course.path, change).status() == 403
     expect course.tess.client.patch(course.path, change).status() == 200
     expect course.hana.client.get(course.path).body
-      == `{"id":1,"department_id":1,"teacher_id":3,"title":"Algebra","target_grade":72.50}`
+      == `{"id":1,"department_id":1,"teacher_id":3,"title":"Algebra","target_grade":72.50,`
+        + "\"letters\":{usual_letters}}"
   })
 }
 
@@ -147,5 +151,72 @@ test "a list of categories is saved whole if its ids are the course's, and else 
       expect test_db.rows("select name, weight from category where length(name) = 1 order by name")
         == [["A", "40.00"], ["B", "60.00"]]
     }
+  })
+}
+
+// ## Letters
+
+const pass_or_fail: Str = `[{"letter":"Pass","from":60.00},{"letter":"Fail","from":0.00}]`
+
+fn course_with(letters: Str) -> Text {
+  course_body(1, "New").replace(`"title"`, "\"letters\":{letters},\"title\"")
+}
+
+// Each has eight characters, most of which take several bytes.
+fn long_letters(count: Size) -> Text {
+  cutoffs = List.filled_by(
+    count,
+    at => json.object().put("letter", "優優優優優優{at.zero_pad(2)}").put("from", at).finish(),
+  )
+  "[{cutoffs.reversed().join(",")}]"
+}
+
+test "a course has the usual letters until its teacher gives others" {
+  with_server(() => {
+    course = open_course()
+    tess = course.tess.client
+    expect tess.post("/courses", course_with(pass_or_fail)).json_at("letters") == pass_or_fail
+    expect tess.get("/courses").json_at("items.0.letters") == usual_letters
+    expect tess.get("/courses").json_at("items.1.letters") == pass_or_fail
+
+    for count in [1, 20] {
+      changed = tess.patch(course.path, "\{\"letters\":{long_letters(count)}}")
+      expect changed.int_at("letters.size") == count
+      expect tess.patch(course.path, `{"title":"Sums"}`).json_at("letters")
+        == changed.json_at("letters")
+    }
+  })
+}
+
+test "letters are refused unless they're distinct, fall strictly and end at 0" {
+  with_server(() => {
+    course = open_course()
+    tess = course.tess.client
+    for letters in [
+      "[]",
+      "null",
+      long_letters(21),
+      `[{"letter":"Pass","from":60},{"letter":"Fail","from":50}]`,
+      `[{"letter":"A","from":60},{"letter":"B","from":60},{"letter":"F","from":0}]`,
+      `[{"letter":"B","from":60},{"letter":"A","from":70},{"letter":"F","from":0}]`,
+      `[{"letter":"Pass","from":60},{"letter":"Fail","from":50},{"letter":"Pass","from":0}]`,
+      `[{"letter":"A","from":100.01},{"letter":"F","from":0}]`,
+      `[{"letter":"A","from":89.999},{"letter":"F","from":0}]`,
+      `[{"letter":"","from":0}]`,
+      `[{"letter":"Excellent","from":0}]`,
+      `[{"letter":"\u0000","from":0}]`,
+      `[{"letter":"F"}]`,
+    ] {
+      expect tess.post("/courses", course_with(letters)).status() == 400
+      expect tess.patch(course.path, "\{\"letters\":{letters}}").status() == 400
+    }
+
+    expect tess.get(course.path).json_at("letters") == usual_letters
+  })
+}
+
+test "a course from before the upgrade has the usual letters" {
+  test_db.run(main.main, database.Migrations.steps[..18], inserts: [old_course], () => {
+    expect school.admin().get("/courses/1").json_at("letters") == usual_letters
   })
 }

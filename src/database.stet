@@ -184,5 +184,13 @@ pub Migrations is db.Schema {
       "add_more_to_come",
       "alter table category add column more_to_come boolean not null default false",
     ),
+    db.step(
+      "add_letters",
+      `
+        alter table course add column letters jsonb not null default '[
+          {"letter":"A","from":90}, {"letter":"B","from":80}, {"letter":"C","from":70},
+          {"letter":"D","from":60}, {"letter":"F","from":0}]'
+        `,
+    ),
   ]
 }
