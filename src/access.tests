@@ -18,7 +18,7 @@ fn all_seen_by(person: Person, course: Course, student: Person, assignment: Str)
 
   seen.push(person.client.get("{assignment}/scores").body)
   for route in ["/grades", "/grades/{student.id}", "/distribution"] {
-    for query in ["", "?target=75", "?scores=all"] {
+    for query in ["", "?target=75", "?target_letter=B", "?scores=all"] {
       seen.push(person.client.get("{course.path}{route}{query}").body)
     }
   }

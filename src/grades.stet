@@ -1,5 +1,6 @@
 // Running grades, and the mark needed on the final. They're computed for each request and never
 // stored, so they can't be stale.
+import error
 import json { Json }
 import server/db { Page, Tx }
 import server/http
@@ -8,10 +9,11 @@ import ./access { Participant }
 import ./accounts { Paging }
 import ./assignments
 import ./categories
-import ./courses
+import ./courses { Course }
 import ./grading/final_exam { Outlook }
 import ./grading/marks { Percent }
 import ./grading/report { Assignment, Marks, Policy, Report, View, agree_if_released }
+import ./grading/scale { Letter, Scale, letter_for }
 import ./grading/weighting { running_grade }
 import ./scores
 import ./students { InSection, Student }
@@ -29,7 +31,21 @@ pub fn add_routes(edit router: http.Router<Text>) {
 }
 
 // Even staff get released scores unless they ask, so what they read out to a student is safe.
-data Question is http.Query { scores: View = :released, target: Percent? = none }
+data Question is http.Query {
+  scores: View = :released,
+  target: Percent? = none,
+  target_letter: Text? = none,
+}
+
+fn Question.target_in(self, course: Course) -> Percent {
+  letter = @target_letter else return @target else course.target_grade
+  if @target is not none {
+    fail error.bad_request("Give a target or a target_letter, and not both.")
+  }
+
+  found = scale.start_of(course.letters.value, letter)
+  error.check_field("target_letter", found, "isn't a letter of this course")
+}
 
 pub fn load_syllabus(caller: Participant, edit tx: Tx) -> List<Policy> {
   listed = assignments.list_assignments(caller, edit tx).assignments
@@ -53,9 +69,11 @@ pub fn load_syllabus(caller: Participant, edit tx: Tx) -> List<Policy> {
 fn show_grade(caller: Participant, edit tx: Tx, student: Int, question: Question) -> Report {
   caller.check_view(question.scores)
   _ = students.find(caller, edit tx, student)
-  target = question.target else courses.show_course(caller, edit tx).target_grade
+  course = courses.show_course(caller, edit tx)
+  target = question.target_in(course)
+  syllabus = load_syllabus(caller, edit tx)
   entered = scores.marks_of([student], caller.scores(), edit tx)
-  report.report(load_syllabus(caller, edit tx), entered[0], question.scores, target)
+  report.report(syllabus, entered[0], question.scores, target, course.letters.value)
 }
 
 data Summary {
@@ -63,6 +81,7 @@ data Summary {
   name: Text,
   section_id: Int,
   grade: Percent?,
+  letter: Letter?,
   target: Percent,
   final_exam: Outlook,
 }
@@ -78,10 +97,11 @@ fn list_grades(
 ) -> Page<Summary> {
   caller.check_view(question.scores)
   page = students.list_students(caller, edit tx, filter, paging)
-  target = question.target else courses.show_course(caller, edit tx).target_grade
+  course = courses.show_course(caller, edit tx)
+  target = question.target_in(course)
   syllabus = load_syllabus(caller, edit tx)
   entered = scores.marks_of(page.items.map(each => each.student_id), caller.scores(), edit tx)
-  summarize_page(page, syllabus, entered, question.scores, target)
+  summarize_page(page, syllabus, entered, question.scores, target, course.letters.value)
 }
 
 fn summarize(
@@ -90,24 +110,28 @@ fn summarize(
   entered: Marks,
   view: View,
   target: Percent,
+  letters: Scale,
 ) -> Summary {
   claim result.student_id == student.student_id
     and result.name == student.name
     and result.section_id == student.section_id
 
   // The list never disagrees with the student's own report.
-  claim if report.report(syllabus, entered, view, target) returns own {
+  claim if report.report(syllabus, entered, view, target, letters) returns own {
     result.grade == own.grade
+      and result.letter == own.letter
       and result.target == own.target
       and result.final_exam == own.final_exam
   }
 
   sheet = report.sheet(syllabus, entered, view)
+  grade = running_grade(sheet)
   Summary {
     student_id: student.student_id,
     name: student.name,
     section_id: student.section_id,
-    grade: running_grade(sheet),
+    grade,
+    letter: letter_for(letters, grade),
     target,
     final_exam: final_exam.outlook(sheet, target),
   }
@@ -119,16 +143,17 @@ fn summarize_page(
   entered: [Marks],
   view: View,
   target: Percent,
+  letters: Scale,
 ) -> Page<Summary> fails nothing {
   proved require entered.size == page.items.size
   claim result.next == page.next and result.items.size == page.items.size
   claim every at, student in page.items {
-    result.items[at] == summarize(student, syllabus, entered[at], view, target)
+    result.items[at] == summarize(student, syllabus, entered[at], view, target, letters)
   }
 
   items = List.filled_by(
     page.items.size,
-    at => summarize(page.items[at], syllabus, entered[at], view, target),
+    at => summarize(page.items[at], syllabus, entered[at], view, target, letters),
   )
   Page { items, next: page.next }
 }
@@ -140,17 +165,18 @@ pub proof fn list_hides_unreleased_scores(
   a: [Marks],
   b: [Marks],
   target: Percent,
+  letters: Scale,
 ) {
   require a.size == page.items.size, b.size == a.size
   require every at in 0..a.size { agree_if_released(syllabus, a[at], b[at]) }
-  claim if summarize_page(page, syllabus, a, :released, target) returns first {
-    if summarize_page(page, syllabus, b, :released, target) returns second {
+  claim if summarize_page(page, syllabus, a, :released, target, letters) returns first {
+    if summarize_page(page, syllabus, b, :released, target, letters) returns second {
       first.items == second.items and first.next == second.next
     }
   }
 
-  if summarize_page(page, syllabus, a, :released, target) returns first
-      and summarize_page(page, syllabus, b, :released, target) returns second {
+  if summarize_page(page, syllabus, a, :released, target, letters) returns first
+      and summarize_page(page, syllabus, b, :released, target, letters) returns second {
     prove every at in 0..a.size { first.items[at] == second.items[at] } by {
       report.sheet_hides_unreleased_scores(syllabus, a[at], b[at])
     }

@@ -46,8 +46,9 @@ fn try_to_change(outsiders: [Person], assignment: Str, student: Person) {
 
 // The routes are found without help, but not every pair of a student and a query's value.
 fn ask_about(edit worlds: Worlds, course: Course, student: Person) {
+  queries = ["", "?scores=all", "?target=75", "?target_letter=B"]
   for route in ["grades", "grades/{student.id}", "distribution"] {
-    worlds.also_get(["", "?scores=all", "?target=75"].map(query => "{course.path}/{route}{query}"))
+    worlds.also_get(queries.map(query => "{course.path}/{route}{query}"))
   }
 }
 

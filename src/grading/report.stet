@@ -3,6 +3,7 @@ import json { Json }
 import ./category { Category, Weight, Work, counts, earned_in, possible_in }
 import ./final_exam { Outlook }
 import ./marks { Hundredths, Mark, Percent, Points, PointsPossible }
+import ./scale { Letter, Scale, letter_for }
 import ./weighting { Share, is_percentage, running_grade, weighted_mean }
 
 pub data Assignment {
@@ -91,10 +92,16 @@ pub proof fn sheet_hides_unreleased_scores(syllabus: [Policy], a: Marks, b: Mark
 }
 
 // Entering, changing or removing unreleased scores changes nothing in a student's report.
-pub proof fn unreleased_scores_are_hidden(syllabus: [Policy], a: Marks, b: Marks, target: Percent) {
+pub proof fn unreleased_scores_are_hidden(
+  syllabus: [Policy],
+  a: Marks,
+  b: Marks,
+  target: Percent,
+  letters: Scale,
+) {
   require agree_if_released(syllabus, a, b)
-  claim if report(syllabus, a, :released, target) returns first {
-    if report(syllabus, b, :released, target) returns second { first == second }
+  claim if report(syllabus, a, :released, target, letters) returns first {
+    if report(syllabus, b, :released, target, letters) returns second { first == second }
   }
 
   sheet_hides_unreleased_scores(syllabus, a, b)
@@ -126,6 +133,7 @@ pub data Subtotal {
 pub data Report {
   scores: View,
   grade: Percent?,
+  letter: Letter?,
   target: Percent,
   final_exam: Outlook,
   categories: List<Subtotal>,
@@ -170,10 +178,12 @@ spec fn shows_sheet(
   filled: [Category],
   view: View,
   target: Percent,
+  letters: Scale,
 ) -> Bool {
   shown.scores == view
     and shown.target == target
     and shown.grade == running_grade(filled)
+    and shown.letter == letter_for(letters, shown.grade)
     and shown.final_exam == final_exam.outlook(filled, target)
     and shown.categories.size == syllabus.size
     and filled.size == syllabus.size
@@ -257,18 +267,26 @@ fn subtotal(policy: Policy, filled: Category) -> Subtotal {
   }
 }
 
-fn describe(syllabus: [Policy], filled: [Category], view: View, target: Percent) -> Report {
+fn describe(
+  syllabus: [Policy],
+  filled: [Category],
+  view: View,
+  target: Percent,
+  letters: Scale,
+) -> Report {
   proved require filled.size == syllabus.size
   proved require every at in 0..syllabus.size {
     filled[at].work.size == syllabus[at].assignments.size
   }
 
-  claim shows_sheet(result, syllabus, filled, view, target)
+  claim shows_sheet(result, syllabus, filled, view, target, letters)
   claim every shown in result.categories { adds_up(shown) }
 
+  grade = running_grade(filled)
   Report {
     scores: view,
-    grade: running_grade(filled),
+    grade,
+    letter: letter_for(letters, grade),
     target,
     final_exam: final_exam.outlook(filled, target),
     categories: List.filled_by(syllabus.size, at => subtotal(syllabus[at], filled[at])),
@@ -276,9 +294,14 @@ fn describe(syllabus: [Policy], filled: [Category], view: View, target: Percent)
 }
 
 // This can't be allowed to fail, since the proof that it hides scores wouldn't cover a refusal.
-pub fn report(syllabus: [Policy], entered: Marks, view: View, target: Percent) -> Report
-    fails nothing {
-  claim shows_sheet(result, syllabus, sheet(syllabus, entered, view), view, target)
+pub fn report(
+  syllabus: [Policy],
+  entered: Marks,
+  view: View,
+  target: Percent,
+  letters: Scale,
+) -> Report fails nothing {
+  claim shows_sheet(result, syllabus, sheet(syllabus, entered, view), view, target, letters)
 
   // The lines add up to each subtotal, and the subtotals give the grade.
   claim every shown in result.categories { adds_up(shown) }
@@ -289,5 +312,5 @@ pub fn report(syllabus: [Policy], entered: Marks, view: View, target: Percent) -
     }
   }
 
-  describe(syllabus, sheet(syllabus, entered, view), view, target)
+  describe(syllabus, sheet(syllabus, entered, view), view, target, letters)
 }

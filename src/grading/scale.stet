@@ -21,3 +21,32 @@ pub const usual: Scale = [
   Cutoff { letter: "D", from: 60 },
   Cutoff { letter: "F", from: 0 },
 ]
+
+// The first letter whose `from` the grade reaches.
+pub fn letter_for(letters: Scale, grade: Percent?) -> Letter? {
+  claim (result is none) == (grade is none)
+  claim if grade is some(reached) {
+    every at, cutoff in letters {
+      if cutoff.from <= reached and every earlier in 0..at { reached < letters[earlier].from } {
+        result == some(cutoff.letter)
+      }
+    }
+  }
+
+  percent = try grade
+  first = letters.first_where(cutoff => cutoff.from <= percent) else panic("a scale ends at 0")
+  first.letter
+}
+
+// Returns none if it isn't one of the letters.
+pub fn start_of(letters: Scale, letter: Str) -> Percent? {
+  claim (result is none) == letters.all(cutoff => cutoff.letter != letter)
+
+  // Someone who aims for a letter and just reaches the target gets that letter.
+  claim if result is some(target) { letter_for(letters, target) is some(got) and got == letter }
+  claim every cutoff in letters {
+    if cutoff.letter == letter { result == some(cutoff.from) }
+  }
+
+  letters.first_where(cutoff => cutoff.letter == letter)?.from
+}
