@@ -13,6 +13,7 @@ import ./access { Role }
 import ./accounts
 import ./assignments
 import ./categories
+import ./closing
 import ./comparison
 import ./courses
 import ./database
@@ -42,6 +43,7 @@ fn add_routes(edit router: http.Router<Text>) {
   scores.add_routes(edit router)
   grades.add_routes(edit router)
   comparison.add_routes(edit router)
+  closing.add_routes(edit router)
   router.health("/healthz", () => true)
 }
 
