@@ -119,13 +119,19 @@ fn courses_with(me: Int) -> sql.Rows<Courses> {
 data Parts is Row { teaches: Bool, assists: Bool, studies: Bool, heads: Bool }
 
 // Someone who has a part in the path's course. Anyone else gets 404, as if it didn't exist.
-pub check Participant { course_id: Int, account_id: Int, parts: Parts }
+pub check Participant {
+  course_id: Int,
+  account_id: Int,
+  parts: Parts,
+  pub readonly is_closed: Bool,
+}
 
 data InCourse { course: Int }
+data Admission is Row { parts: Parts, is_closed: Bool }
 
 fn admit_to(course_id: Int, me: Int, edit tx: Tx) -> Participant {
-  parts = error.found(tx.one<Parts>("""
-    select teacher_id = {me} as teaches,
+  Admission { parts, is_closed } = error.found(tx.one<Admission>("""
+    select is_closed, teacher_id = {me} as teaches,
       exists (select 1 from {posts_of(me)} where assistant.course_id = course.id) as assists,
       exists (select 1 from {enrollments_of(me)} where enrollment.course_id = course.id) as studies,
       exists (select 1 from {departments()}
@@ -133,7 +139,7 @@ fn admit_to(course_id: Int, me: Int, edit tx: Tx) -> Participant {
     from {courses_with(me)} where course.id = {course_id}
     """))
 
-  Participant { course_id, account_id: me, parts }
+  Participant { course_id, account_id: me, parts, is_closed }
 }
 
 pub Participant is verbs.Caller<Text> {
@@ -330,6 +336,10 @@ pub fn Grader.scores(self) -> sql.Writable<Scores, sql.Everyone> {
   @participant.their_students_scores()
 }
 
+pub fn Teacher.scores(self) -> sql.Writable<Scores, sql.Everyone> {
+  @participant.their_students_scores()
+}
+
 // A student can't reach an unreleased score, so no route can show them one or compute from it.
 pub fn Participant.scores(self) -> sql.Rows<Scores> {
   rows = @their_students_scores().read_only()
@@ -348,6 +358,21 @@ pub fn Participant.check_view(self, view: View) {
   claim succeeds == (view is :released or @parts.teaches or @parts.assists)
 
   if view is :all and not @is_grader() { fail error.forbidden() }
+}
+
+// ## Closing a course
+
+// package.stet keeps this to the module that checks whether a course is ready.
+pub fn Teacher.set_closing(self, edit tx: Tx, is_closed: Bool, incomplete: [Int]) {
+  tx.must_change("update {Courses.rows()} set is_closed = {is_closed} where id = {@course_id()}")
+  tx.execute("""
+    update {Enrollments.rows()} set is_incomplete = not is_incomplete
+    where course_id = {@course_id()} and is_incomplete <> (student_id = any({incomplete}))
+    """)
+}
+
+pub fn course_closed() -> error.Error {
+  error.conflict("The course is closed.", code: "course_closed")
 }
 
 // ## Comparing sections

@@ -69,7 +69,7 @@ test "no reply tells a classmate or another section's assistant what a student s
 const no_parts = Parts { teaches: false, assists: false, studies: false, heads: false }
 
 fn in_first_course(person: Person, parts: Parts) -> Participant {
-  Participant { course_id: 1, account_id: person.id, parts }
+  Participant { course_id: 1, account_id: person.id, parts, is_closed: false }
 }
 
 // Each score in these scenes has different points, which serve as its name.
@@ -181,6 +181,10 @@ test "each route keeps courses apart" {
       :untested("POST /accounts/:id/token"),
       :untested("POST /departments"),
       :untested("PATCH /departments/:id"),
+
+      // These courses aren't ready to close. closing.tests tries that in each role, and as a
+      // stranger.
+      :untested("PUT /courses/:course/closing"),
 
       // People and departments belong to the whole school, so a teacher may enroll anyone.
       :shared_reply("GET /accounts"),

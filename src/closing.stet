@@ -1,22 +1,38 @@
 // At the end of a term the teacher closes the course, which makes its grades final.
+import error
 import json { Json }
 import sql { Row }
 import server/db { Tx }
 import server/http
 import server/verbs { Verbs }
 import ./access { Participant, Teacher }
+import ./students { Standing }
 
 pub fn add_routes(edit router: http.Router<Text>) {
   router.query("GET /courses/:course/closing", show_closing)
+  router.change("PUT /courses/:course/closing", close)
+  router.change("DELETE /courses/:course/closing", reopen)
 }
+
+// ## What stands in the way
 
 data Unmarked is Json, Row { assignment_id: Int, students: Int }
 
-data Closing is Json { open_categories: List<Int>, unreleased: List<Int>, unmarked: List<Unmarked> }
+data Closing is Json {
+  is_closed: Bool,
+  incomplete: List<Int>,
+  open_categories: List<Int>,
+  unreleased: List<Int>,
+  unmarked: List<Unmarked>,
+}
 
 fn show_closing(teacher: Teacher, edit tx: Tx) -> Closing {
   caller = teacher.participant
   Closing {
+    is_closed: caller.is_closed,
+    incomplete: tx.all<Int>(
+      "select student_id from {caller.enrollments()} where is_incomplete order by student_id"
+    ),
     open_categories: open_categories(caller, edit tx),
     unreleased: unreleased(caller, edit tx),
     unmarked: unmarked(caller, edit tx),
@@ -36,14 +52,75 @@ fn unreleased(caller: Participant, edit tx: Tx) -> List<Int> {
   tx.all<Int>("select id from {caller.assignments()} where not is_released order by id")
 }
 
-fn unmarked(caller: Participant, edit tx: Tx) -> List<Unmarked> {
+fn unmarked(caller: Participant, edit tx: Tx, but_for: [Int] = []) -> List<Unmarked> {
+  due = caller.enrollments().where("student_id <> all({but_for})")
+  entered = caller.scores().where("student_id in (select enrollment.student_id from {due})")
   tx.all<Unmarked>("""
     select assignment.id as assignment_id, enrolled.students - coalesce(marked.students, 0) as students
     from {caller.assignments()}
-      cross join (select count(*) as students from {caller.enrollments()}) enrolled
-      left join (select score.assignment_id, count(*) as students from {caller.scores()}
+      cross join (select count(*) as students from {due}) enrolled
+      left join (select score.assignment_id, count(*) as students from {entered}
         group by score.assignment_id) marked on marked.assignment_id = assignment.id
     where enrolled.students > coalesce(marked.students, 0)
     order by assignment.id
     """)
+}
+
+// ## Closing and reopening
+
+type ForUnmarked = | missing
+data Wanted is Json { incomplete: List<Int> = [], unmarked: ForUnmarked? = none }
+
+// This reads all that a final grade depends on, whether or not it has to record anything. So a
+// write that began while the course was open either commits first, or conflicts and is run again.
+fn close(teacher: Teacher, edit tx: Tx, wanted: Wanted) {
+  caller = teacher.participant
+  check_incomplete(caller, edit tx, wanted.incomplete)
+  if not open_categories(caller, edit tx).is_empty() {
+    fail error.conflict("A category is empty, or has more to come.", code: "not_ready")
+  }
+
+  if not unreleased(caller, edit tx).is_empty() {
+    fail error.conflict("An assignment hasn't been released.", code: "not_ready")
+  }
+
+  gaps = unmarked(caller, edit tx, but_for: wanted.incomplete)
+  if not gaps.is_empty() {
+    if wanted.unmarked is none {
+      fail error.conflict("Some work has no score.", code: "not_ready")
+    }
+
+    record_missing(teacher, edit tx, gaps.map(gap => gap.assignment_id), but_for: wanted.incomplete)
+  }
+
+  teacher.set_closing(edit tx, is_closed: true, incomplete: wanted.incomplete)
+}
+
+fn check_incomplete(caller: Participant, edit tx: Tx, ids: [Int]) {
+  standings = tx.all<Standing>(
+    "select standing from {students.visible(caller)} student where student_id = any({ids})"
+  )
+
+  if standings.size < Set.of(ids).size {
+    fail error.bad_request("An incomplete student isn't enrolled.", code: "not_enrolled")
+  }
+
+  if standings.has(:final) { fail access.course_closed() }
+}
+
+fn record_missing(teacher: Teacher, edit tx: Tx, assignment_ids: [Int], but_for: [Int]) {
+  caller = teacher.participant
+  tx.execute("""
+    insert into {teacher.scores()} (course_id, assignment_id, points_possible, student_id, status)
+    select assignment.course_id, assignment.id, assignment.points_possible, enrollment.student_id,
+      'missing'
+    from {caller.assignments()} cross join {caller.enrollments()}
+    where assignment.id = any({assignment_ids}) and enrollment.student_id <> all({but_for})
+      and not exists (select 1 from {caller.scores()}
+        where score.assignment_id = assignment.id and score.student_id = enrollment.student_id)
+    """)
+}
+
+fn reopen(teacher: Teacher, edit tx: Tx) {
+  teacher.set_closing(edit tx, is_closed: false, incomplete: [])
 }

@@ -215,8 +215,9 @@ test "letters are refused unless they're distinct, fall strictly and end at 0" {
   })
 }
 
-test "a course from before the upgrade has the usual letters" {
+test "a course from before the upgrade has the usual letters, and is open" {
   test_db.run(main.main, database.Migrations.steps[..18], inserts: [old_course], () => {
     expect school.admin().get("/courses/1").json_at("letters") == usual_letters
+    expect school.admin().get("/courses/1/closing").json_at("is_closed") == "false"
   })
 }

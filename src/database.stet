@@ -192,5 +192,14 @@ pub Migrations is db.Schema {
           {"letter":"D","from":60}, {"letter":"F","from":0}]'
         `,
     ),
+    // An older build would let a closed course's grades change, so it mustn't start.
+    db.step(
+      "add_is_closed",
+      "alter table course add column is_closed boolean not null default false",
+    ).block_rollback(),
+    db.step(
+      "add_is_incomplete",
+      "alter table enrollment add column is_incomplete boolean not null default false",
+    ),
   ]
 }

@@ -1,6 +1,7 @@
 // Running grades, and the mark needed on the final. They're computed for each request and never
 // stored, so they can't be stale.
 import error
+import format
 import json { Json }
 import server/db { Page, Tx }
 import server/http
@@ -16,7 +17,7 @@ import ./grading/report { Assignment, Marks, Policy, Report, View, agree_if_rele
 import ./grading/scale { Letter, Scale, letter_for }
 import ./grading/weighting { running_grade }
 import ./scores
-import ./students { InSection, Student }
+import ./students { InSection, Standing, Student }
 
 // A hundred students' grades take up to 0.2 s in the largest course, which is too near the usual
 // limit of 250 ms.
@@ -66,20 +67,24 @@ pub fn load_syllabus(caller: Participant, edit tx: Tx) -> List<Policy> {
   })
 }
 
-fn show_grade(caller: Participant, edit tx: Tx, student: Int, question: Question) -> Report {
+data WithStanding is Json { standing: Standing, report: format.Flat<Report> }
+
+fn show_grade(caller: Participant, edit tx: Tx, student: Int, question: Question) -> WithStanding {
   caller.check_view(question.scores)
-  _ = students.find(caller, edit tx, student)
+  standing = students.find(caller, edit tx, student).standing
   course = courses.show_course(caller, edit tx)
   target = question.target_in(course)
   syllabus = load_syllabus(caller, edit tx)
   entered = scores.marks_of([student], caller.scores(), edit tx)
-  report.report(syllabus, entered[0], question.scores, target, course.letters.value)
+  shown = report.report(syllabus, entered[0], question.scores, target, course.letters.value)
+  WithStanding { standing, report: format.Flat(shown) }
 }
 
 data Summary {
   student_id: Int,
   name: Text,
   section_id: Int,
+  standing: Standing,
   grade: Percent?,
   letter: Letter?,
   target: Percent,
@@ -115,6 +120,7 @@ fn summarize(
   claim result.student_id == student.student_id
     and result.name == student.name
     and result.section_id == student.section_id
+    and result.standing == student.standing
 
   // The list never disagrees with the student's own report.
   claim if report.report(syllabus, entered, view, target, letters) returns own {
@@ -130,6 +136,7 @@ fn summarize(
     student_id: student.student_id,
     name: student.name,
     section_id: student.section_id,
+    standing: student.standing,
     grade,
     letter: letter_for(letters, grade),
     target,

@@ -39,8 +39,8 @@ test "a student's grade has the weights, the penalty, the drop and the excuse in
     expect monday.assistant.enter(exam, sam, graded(84)).status() == 204
     course.release(exam)
     expect sam.client.get("{course.path}/grades").json_at("items.0")
-      == `{"student_id":5,"name":"Sam","section_id":1,"grade":80.50,"letter":"B","target":60.00,`
-        + `"final_exam":{"status":"already_marked"}}`
+      == `{"student_id":5,"name":"Sam","section_id":1,"standing":"running","grade":80.50,`
+        + `"letter":"B","target":60.00,"final_exam":{"status":"already_marked"}}`
   })
 }
 

@@ -10,8 +10,7 @@ with keys.Keys, KeyChecks = school.test_keys()
 test "a grade comes with its letter, and a letter can be the target" {
   with_server(() => {
     class = open_class()
-    expect [class.ann, class.bea, class.cal].map(student => class.grade(student))
-      == ["90.13 A", "81.00 B", "80.00 B"]
+    expect class.grades() == ["90.13 A running", "81.00 B running", "80.00 B running"]
 
     report = class.report(class.cal, "?target_letter=A")
     expect report.json_at("target") == "90.00"
@@ -30,7 +29,7 @@ test "a letter is from released scores, unless staff ask for all" {
   with_server(() => {
     class = open_class()
     expect class.withhold(class.exam).status() == 204
-    expect class.grade(class.bea) == "90.00 A"
+    expect class.grade(class.bea) == "90.00 A running"
 
     all = class.get("/grades/{class.bea.id}?scores=all")
     expect all.json_at("grade") == "81.00" and all.text_at("letter") == "B"
@@ -40,7 +39,7 @@ test "a letter is from released scores, unless staff ask for all" {
       expect class.withhold(homework).status() == 204
     }
 
-    expect class.grade(class.bea) == "null null"
+    expect class.grade(class.bea) == "null null running"
   })
 }
 
@@ -53,11 +52,12 @@ test "a course's own letters are used, to the hundredth" {
         {"letter":"Pass","from":60},{"letter":"Fail","from":0}]}
       `
     expect tess.patch(path, change).status() == 200
-    expect class.grade(class.ann) == "90.13 A-" and class.grade(class.bea) == "81.00 Pass"
+    expect class.grade(class.ann) == "90.13 A- running"
+    expect class.grade(class.bea) == "81.00 Pass running"
     expect class.report(class.cal, "?target_letter=B%2B").json_at("final_exam")
       == `{"status":"needed","points":91.67,"points_possible":100.00}`
 
     expect tess.patch(path, change.replace("90.13", "90.14")).status() == 200
-    expect class.grade(class.ann) == "90.13 B+"
+    expect class.grade(class.ann) == "90.13 B+ running"
   })
 }

@@ -1,4 +1,5 @@
 // A course near the end of its term, for the scenes about letters and closing.
+import json
 import server/scenarios { Reply }
 import ./school { Course, Person, Section, excused, graded, open_course }
 
@@ -64,19 +65,45 @@ pub fn Class.withhold(self, assignment: Str) -> Reply {
   @course.tess.client.delete("{assignment}/release")
 }
 
+pub fn Class.close(self, body: Str) -> Reply {
+  @course.tess.client.put("{@course.path}/closing", body)
+}
+
+pub fn Class.reopen(self) -> Reply { @course.tess.client.delete("{@course.path}/closing") }
+
+pub const as_missing: Str = `{"unmarked":"missing"}`
+
+pub fn more_time_for(students: [Person]) -> Text {
+  json.object().put("incomplete", students.map(student => student.id)).finish()
+}
+
+// Bea's unmarked work is missing, and Cal is incomplete.
+pub fn closed_class() -> Class {
+  class = open_class()
+  body = json.object().put("unmarked", "missing").put("incomplete", [class.cal.id]).finish()
+  expect class.close(body).status() == 204
+  class
+}
+
+pub fn is_conflict(reply: Reply, code: Str) -> Bool {
+  reply.status() == 409 and reply.text_at("code") == code
+}
+
 // A student's own report, which has to agree with their row in the list of grades.
 pub fn Class.report(self, student: Person, query: Str = "") -> Reply {
   report = student.client.get("{@course.path}/grades/{student.id}{query}")
   listed = student.client.get("{@course.path}/grades{query}")
-  for field in ["grade", "letter", "target", "final_exam"] {
+  for field in ["grade", "letter", "standing", "target", "final_exam"] {
     expect listed.json_at("items.0.{field}") == report.json_at(field)
   }
 
   report
 }
 
-// Returns the student's grade and letter, as in "81.00 B".
+// Returns the student's grade, letter and standing, as in "81.00 B running".
 pub fn Class.grade(self, student: Person) -> Text {
   report = @report(student)
-  "{report.json_at("grade")} {report.json_at("letter").replace(`"`, "")}"
+  "{report.json_at("grade")} {report.json_at("letter").replace(`"`, "")} {report.text_at("standing")}"
 }
+
+pub fn Class.grades(self) -> List<Text> { [@ann, @bea, @cal].map(student => @grade(student)) }

@@ -14,13 +14,28 @@ pub fn add_routes(edit router: http.Router<Text>) {
   router.change("DELETE /courses/:course/students/:student", withdraw)
 }
 
-pub data Student is Json, Row { student_id: Int, name: Text, section_id: Int }
+// Everyone in an open course is running, and nobody in a closed one.
+pub type Standing = running | final | incomplete
+pub Standing is Json
+pub Standing is Row
+
+pub data Student is Row {
+  student_id: Int,
+  name: Text,
+  section_id: Int,
+  standing: Standing = :running,
+}
+
+pub Student is Json { skip standing }  // It's shown with their grade.
+
 pub data InSection is http.Query { section_id: Int? = none }
 
 // The students whose scores the caller may see.
 pub fn visible(caller: Participant, filter: InSection = InSection {}) -> sql.Rows<Student> {
   rows: sql.Rows<Student> = """
-    select enrollment.student_id, account.name, enrollment.section_id
+    select enrollment.student_id, account.name, enrollment.section_id,
+      case when not {caller.is_closed} then 'running'
+        when enrollment.is_incomplete then 'incomplete' else 'final' end as standing
     from {caller.enrollments()} join {caller.students()} on account.id = enrollment.student_id
     """
 
