@@ -167,7 +167,15 @@ pub Teacher is verbs.Caller<Text> {
 
 pub fn Teacher.course_id(self) -> Int { @participant.course_id }
 
+// A closed course gives out no rows to write, but its assistants and its incomplete students'
+// scores. This isn't in `admit`, which would also refuse the repeat of a write from before the
+// closing.
+fn Teacher.check_open(self) {
+  if @participant.is_closed { fail course_closed() }
+}
+
 pub fn Teacher.course(self) -> sql.Writable<Courses, sql.Everyone> {
+  @check_open()
   Courses.rows().restrict_to("id = {@course_id()}")
 }
 
@@ -210,6 +218,7 @@ pub fn Participant.categories(self) -> sql.Rows<Categories> {
 }
 
 pub fn Teacher.categories(self) -> sql.Writable<Categories, sql.Everyone> {
+  @check_open()
   Categories.rows().restrict_to("course_id = {@course_id()}")
 }
 
@@ -230,6 +239,7 @@ pub fn Participant.assignments(self) -> sql.Rows<Assignments> {
 }
 
 pub fn Teacher.assignments(self) -> sql.Writable<Assignments, sql.Everyone> {
+  @check_open()
   Assignments.rows().restrict_to("course_id = {@course_id()}")
 }
 
@@ -257,6 +267,7 @@ pub fn Participant.sections(self) -> sql.Rows<Sections> {
 }
 
 pub fn Teacher.sections(self) -> sql.Writable<Sections, sql.Everyone> {
+  @check_open()
   Sections.rows().restrict_to("course_id = {@course_id()}")
 }
 
@@ -298,6 +309,7 @@ pub fn Participant.students(self) -> sql.Rows<Accounts> {
 }
 
 pub fn Teacher.enrollments(self) -> sql.Writable<Enrollments, sql.Everyone> {
+  @check_open()
   Enrollments.rows().restrict_to("course_id = {@course_id()}")
 }
 
@@ -332,12 +344,20 @@ fn Participant.their_students_scores(self) -> sql.Writable<Scores, sql.Everyone>
     """)
 }
 
+fn Participant.changeable_scores(self) -> sql.Writable<Scores, sql.Everyone> {
+  rows = @their_students_scores()
+  if not @is_closed { return rows }
+  rows.restrict_to(
+    "student_id in (select enrollment.student_id from {@enrollments()} where enrollment.is_incomplete)"
+  )
+}
+
 pub fn Grader.scores(self) -> sql.Writable<Scores, sql.Everyone> {
-  @participant.their_students_scores()
+  @participant.changeable_scores()
 }
 
 pub fn Teacher.scores(self) -> sql.Writable<Scores, sql.Everyone> {
-  @participant.their_students_scores()
+  @participant.changeable_scores()
 }
 
 // A student can't reach an unreleased score, so no route can show them one or compute from it.

@@ -68,8 +68,8 @@ test "no reply tells a classmate or another section's assistant what a student s
 
 const no_parts = Parts { teaches: false, assists: false, studies: false, heads: false }
 
-fn in_first_course(person: Person, parts: Parts) -> Participant {
-  Participant { course_id: 1, account_id: person.id, parts, is_closed: false }
+fn in_first_course(person: Person, parts: Parts, is_closed: Bool = false) -> Participant {
+  Participant { course_id: 1, account_id: person.id, parts, is_closed }
 }
 
 // Each score in these scenes has different points, which serve as its name.
@@ -133,6 +133,23 @@ test "an assistant's statement can't add a score outside their section" {
     expect school.database_refuses(add_zero(Grader { participant: assistant }, sol))
     expect not school.database_refuses(add_zero(Grader { participant: assistant }, sam))
     expect test_db.rows("select student_id from score") == [["{sam.id}"]]
+  })
+}
+
+test "in a closed course, a statement can only add a score for an incomplete student" {
+  with_server(() => {
+    course = open_course()
+    monday = course.open_section("Monday")
+    (sam, sue) = (course.add_student("Sam", monday), course.add_student("Sue", monday))
+    _ = course.assign(course.quizzes, 10)
+    expect not school.database_refuses(
+      "update enrollment set is_incomplete = true where student_id = {sue.id}"
+    )
+
+    teacher = in_first_course(course.tess, Parts { ..no_parts, teaches: true }, is_closed: true)
+    grader = Grader { participant: teacher }
+    expect school.database_refuses(add_zero(grader, sam))
+    expect not school.database_refuses(add_zero(grader, sue))
   })
 }
 

@@ -85,12 +85,13 @@ fn change_assignment(
 }
 
 fn remove_assignment(teacher: Teacher, edit tx: Tx, assignment: Int) {
+  rows = teacher.assignments()
   scored = teacher.participant.scores().where("assignment_id = {assignment}")
   if tx.one<Int>("select student_id from {scored} limit 1") is not none {
     fail error.conflict("That assignment has scores.", code: "has_scores")
   }
 
-  tx.must_change("delete from {teacher.assignments()} where id = {assignment}")
+  tx.must_change("delete from {rows} where id = {assignment}")
 }
 
 fn release(teacher: Teacher, edit tx: Tx, assignment: Int) {

@@ -66,9 +66,9 @@ fn refusal(scheme: Scheme) -> error.Error? {
 
 // Removes any category that the scheme leaves out.
 pub fn save(teacher: Teacher, edit tx: Tx, scheme: Scheme) {
+  rows = teacher.categories()
   if refusal(scheme) is some(why) { fail why }
 
-  rows = teacher.categories()
   kept = scheme.filter_map(each => each.id)
   stranded = teacher.assignments().where("category_id <> all({kept})")
   if tx.one<Int>("select id from {stranded} limit 1") is not none {

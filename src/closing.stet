@@ -108,6 +108,8 @@ fn check_incomplete(caller: Participant, edit tx: Tx, ids: [Int]) {
   if standings.has(:final) { fail access.course_closed() }
 }
 
+// If one of these scores is entered meanwhile, `on conflict` has the transaction run again, where
+// it would otherwise fail as a duplicate.
 fn record_missing(teacher: Teacher, edit tx: Tx, assignment_ids: [Int], but_for: [Int]) {
   caller = teacher.participant
   tx.execute("""
@@ -118,6 +120,7 @@ fn record_missing(teacher: Teacher, edit tx: Tx, assignment_ids: [Int], but_for:
     where assignment.id = any({assignment_ids}) and enrollment.student_id <> all({but_for})
       and not exists (select 1 from {caller.scores()}
         where score.assignment_id = assignment.id and score.student_id = enrollment.student_id)
+    on conflict (assignment_id, student_id) do nothing
     """)
 }
 

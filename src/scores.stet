@@ -99,9 +99,15 @@ fn list_scores(
   Page { items, next: page.next }
 }
 
+fn check_not_final(grader: Grader, edit tx: Tx, student: Int) {
+  if students.find(grader.participant, edit tx, student).standing is :final {
+    fail access.course_closed()
+  }
+}
+
 fn enter_score(grader: Grader, edit tx: Tx, assignment: Int, student: Int, mark: Mark) {
   possible = points_possible(grader.participant, edit tx, assignment)
-  _ = students.find(grader.participant, edit tx, student)
+  check_not_final(grader, edit tx, student)
   if not mark.is_within(possible) {
     fail error.bad_request("That's more than the points possible.", code: "too_many_points")
   }
@@ -123,6 +129,8 @@ fn enter_score(grader: Grader, edit tx: Tx, assignment: Int, student: Int, mark:
 }
 
 fn remove_score(grader: Grader, edit tx: Tx, assignment: Int, student: Int) {
+  _ = points_possible(grader.participant, edit tx, assignment)
+  check_not_final(grader, edit tx, student)
   tx.must_change(
     "delete from {grader.scores()} where assignment_id = {assignment} and student_id = {student}"
   )

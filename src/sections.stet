@@ -54,7 +54,8 @@ fn remove_section(teacher: Teacher, edit tx: Tx, section: Int) {
 }
 
 fn add_assistant(teacher: Teacher, edit tx: Tx, section: Int, assistant: Int) {
-  _ = error.found(tx.one<Int>("select id from {teacher.sections()} where id = {section}"))
+  listed = teacher.participant.sections()
+  _ = error.found(tx.one<Int>("select id from {listed} where id = {section}"))
   _ = error.found(tx.one<Int>("select id from {teacher.accounts()} where id = {assistant}"))
   tx.execute("""
     insert into {teacher.assistants()} (course_id, section_id, account_id)

@@ -72,6 +72,7 @@ fn would_shut_out_head(teacher: Teacher, edit tx: Tx, student: Int) -> Bool {
 
 // A student who's already enrolled moves to that section, and keeps their scores.
 fn enroll(teacher: Teacher, edit tx: Tx, student: Int, placement: Placement) {
+  rows = teacher.enrollments()
   _ = error.found(tx.one<Int>("select id from {teacher.accounts()} where id = {student}"))
   found = tx.one<Int>("select id from {teacher.sections()} where id = {placement.section_id}")
   section_id = error.check_field("section_id", found, "isn't a section of this course")
@@ -80,7 +81,7 @@ fn enroll(teacher: Teacher, edit tx: Tx, student: Int, placement: Placement) {
   }
 
   tx.execute("""
-    insert into {teacher.enrollments()} (course_id, student_id, section_id)
+    insert into {rows} (course_id, student_id, section_id)
     values ({teacher.course_id()}, {student}, {section_id})
     on conflict (course_id, student_id) do update set section_id = excluded.section_id
     """)
