@@ -159,10 +159,19 @@ pub check Teacher { pub readonly participant: Participant }
 pub Teacher is verbs.Caller<Text> {
   checks = ["in the course", "teaches it"]
   fn admit(take by: SignedIn<Text>, given: InCourse, edit tx: Tx) -> Teacher {
-    participant = admit_to(given.course, account_id(by), edit tx)
-    if not participant.parts.teaches { fail error.forbidden() }
-    Teacher { participant }
+    admit_teacher(given.course, account_id(by), edit tx)
   }
+}
+
+fn admit_teacher(course_id: Int, me: Int, edit tx: Tx) -> Teacher {
+  participant = admit_to(course_id, me, edit tx)
+  if not participant.parts.teaches { fail error.forbidden() }
+  Teacher { participant }
+}
+
+// The course may have been closed or reopened while they waited.
+pub fn Teacher.admit_again(self, edit tx: Tx) -> Teacher {
+  admit_teacher(@course_id(), @participant.account_id, edit tx)
 }
 
 pub fn Teacher.course_id(self) -> Int { @participant.course_id }

@@ -199,9 +199,10 @@ test "each route keeps courses apart" {
       :untested("POST /departments"),
       :untested("PATCH /departments/:id"),
 
-      // These courses aren't ready to close. closing.tests tries that in each role, and as a
+      // These courses aren't ready to close. Their own scenes try these in each role, and as a
       // stranger.
       :untested("PUT /courses/:course/closing"),
+      :untested("GET /courses/:course/final-grades"),
 
       // People and departments belong to the whole school, so a teacher may enroll anyone.
       :shared_reply("GET /accounts"),

@@ -1,10 +1,8 @@
 // Department heads and teachers compare a course's grades across its sections.
-import error
 import json { Json }
 import sql { Row }
 import server/db { Tx }
 import server/http
-import server/slots
 import server/verbs { Verbs }
 import ./access { Reviewer }
 import ./grades
@@ -14,11 +12,11 @@ import ./grading/report { Marks, Policy, View, agree_if_released }
 import ./grading/weighting { running_grade }
 import ./scores
 import ./sections { Section }
+import ./whole_course
 
 pub fn add_routes(edit router: http.Router<Text>) {
-  // With a time limit, the CPU limit applies to each batch of students, and not to their total.
   router.with(
-    http.Options { time_limit: 2 * longest_wait, cpu: grades.cpu_for_many },
+    whole_course.options,
     group => group.read("GET /courses/:course/distribution", compare_in_turn),
   )
 }
@@ -28,31 +26,18 @@ data OfSection { section_id: Int, name: Text, distribution: Distribution }
 data Comparison is Json { scores: View, course: Distribution, sections: List<OfSection> }
 data Seat is Row { student_id: Int, section_id: Int }
 
-// A large course's comparison keeps a connection to the database for seconds. So only a few run at
-// once, and the others wait without one. One person's can't take every turn.
-const max_running = 4
-const longest_wait = 30s
-
 fn compare_in_turn(reviewer: Reviewer, question: Question) -> Comparison {
-  slots.run_when_free(
-    "comparisons",
-    () => max_running,
-    longest_wait,
-    max_per_tenant: max_running - 1,
-    () => db.snapshot(tx => compare_sections(reviewer.admit_again(edit tx), edit tx, question)),
-  ) else fail error.with_retry_after(error.unavailable(code: "busy"), 10s)
+  whole_course.in_turn(
+    () => db.snapshot(tx => compare_sections(reviewer.admit_again(edit tx), edit tx, question))
+  )
 }
-
-// A large course's scores are read in batches, so that they're never all in memory, and other
-// requests get their turns in between.
-const students_per_batch = 100
 
 fn compare_sections(reviewer: Reviewer, edit tx: Tx, question: Question) -> Comparison {
   rows = reviewer.scores(question.scores)
   syllabus = grades.load_syllabus(reviewer.participant, edit tx)
   seats = tx.all<Seat>("select * from {reviewer.enrollments()} order by student_id")
   var graded = List<Graded>()
-  for batch in seats.chunks(students_per_batch) {
+  for batch in seats.chunks(whole_course.students_per_batch) {
     entered = scores.marks_of(batch.map(seat => seat.student_id), rows, edit tx)
     graded.append(grade_batch(batch, syllabus, entered, question.scores))
   }

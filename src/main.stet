@@ -20,6 +20,7 @@ import ./database
 import ./departments
 import ./grades
 import ./grading/report
+import ./registrar
 import ./scores
 import ./sections
 import ./students
@@ -44,6 +45,7 @@ fn add_routes(edit router: http.Router<Text>) {
   grades.add_routes(edit router)
   comparison.add_routes(edit router)
   closing.add_routes(edit router)
+  registrar.add_routes(edit router)
   router.health("/healthz", () => true)
 }
 
