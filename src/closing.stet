@@ -10,8 +10,13 @@ import ./students { Standing }
 
 pub fn add_routes(edit router: http.Router<Text>) {
   router.query("GET /courses/:course/closing", show_closing)
-  router.change("PUT /courses/:course/closing", close)
   router.change("DELETE /courses/:course/closing", reopen)
+
+  // It takes over a minute to record all of the largest course's work as missing.
+  router.with(
+    http.Options { time_limit: 10m },
+    group => group.change("PUT /courses/:course/closing", close),
+  )
 }
 
 // ## What stands in the way

@@ -35,5 +35,5 @@ with running():
     held = check_crowd(head, f"{course}/distribution")
     assert 1 <= held <= 8, f"comparisons held {held} connections"
 
-    for path in all_reads():
+    for path in all_reads(teacher):
         check_crowd(teacher, path)

@@ -1,4 +1,4 @@
-"""A plain model of a distribution, from the rules in NOTES.md."""
+"""A plain model of a distribution and of the registrar's list, from NOTES.md and README.md."""
 import math
 import statistics
 from fractions import Fraction
@@ -31,3 +31,15 @@ def check_comparison(compared, students):
     for section in compared["sections"]:
         grades = [s["grade"] for s in students if s["section_id"] == section["section_id"]]
         assert section["distribution"] == model_distribution(grades), section
+
+
+def model_entry(student_id, name, section, grade, letter, standing):
+    is_shown = standing != "incomplete" and grade is not None
+    return {
+        "student_id": str(student_id),
+        "name": name,
+        "section": section,
+        "grade": f"{float(grade):.2f}" if is_shown else "",
+        "letter": letter if is_shown else "",
+        "standing": standing,
+    }

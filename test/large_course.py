@@ -4,7 +4,7 @@ import re
 import subprocess
 from pathlib import Path
 
-from service import open_course
+from service import call, open_course
 
 # Sending up to 1.5 million scores one at a time would take too long, so they go in by SQL.
 FILL = """
@@ -37,10 +37,14 @@ def open_large_course(students, weights=(2,) * 50):
     return opened
 
 
-def all_reads():
-    """Returns a path in that course for each GET route in the source, including any that's added later."""
+def all_reads(teacher):
+    """Yields a path in that course for each GET route in the source, including any that's added later.
+    The registrar's list comes last, and the course is closed for it."""
     source = "".join(file.read_text() for file in (Path(__file__).parent.parent / "src").rglob("*.stet"))
     ids = {":course": "1", ":assignment": "1", ":student": "4"}
     paths = [re.sub(r":\w+", lambda name: ids[name[0]], route) for route in re.findall(r'"GET (/\S*)"', source)]
     assert "/courses/1/distribution" in paths
-    return [f"{path}?target=62" for path in paths]
+    paths.remove("/courses/1/final-grades")
+    yield from (f"{path}?target=62" for path in paths)
+    call(teacher, "PUT", "/courses/1/closing", {"unmarked": "missing"})
+    yield "/courses/1/final-grades"

@@ -4,7 +4,7 @@ import time
 import urllib.error
 from concurrent.futures import ThreadPoolExecutor
 
-from figures import check_comparison
+from figures import check_comparison, model_entry
 from large_course import open_large_course
 from service import add_person, all_items, call, running
 
@@ -76,3 +76,18 @@ with running():
     assert is_over_quota(teacher, "POST", f"{course}/assignments", extra)
     assert is_over_quota(teacher, "POST", f"{course}/sections", {"name": "One more"})
     assert is_over_quota(teacher, "PUT", f"{course}/students/{add_person('Sam')[0]}", {"section_id": 1})
+
+    # The term ends, with as many letters as the limits allow.
+    call(teacher, "PUT", f"{course}/categories", {"categories": [{**each, "more_to_come": False} for each in scheme]})
+    letters = [{"letter": chr(0x1F600 + n) * 8, "from": 66 - n / 4 if n < 19 else 0} for n in range(20)]
+    timed(teacher, "PATCH", course, {"letters": letters})
+    assert timed(teacher, "GET", f"{course}/closing")["unmarked"] == [{"assignment_id": 300, "students": 4500}]
+    timed(teacher, "PUT", f"{course}/closing", {"incomplete": list(range(4, 5004))})
+    timed(teacher, "DELETE", f"{course}/assignments/300/scores/4")
+    timed(teacher, "PUT", f"{course}/assignments/300/scores/4", {"status": "excused"})
+    timed(teacher, "PUT", f"{course}/closing", {"incomplete": list(range(4, 5004, 50)), "unmarked": "missing"})
+    assert timed(teacher, "GET", f"{course}/final-grades") == [
+        model_entry(s["student_id"], s["name"], str(s["section_id"]), s["grade"], s["letter"], s["standing"])
+        for s in all_items(teacher, f"{course}/grades?target=0")
+    ]
+    timed(teacher, "DELETE", f"{course}/closing")

@@ -1,5 +1,7 @@
 """Starts the built program for a script, and calls it."""
 import contextlib
+import csv
+import io
 import json
 import os
 import subprocess
@@ -11,15 +13,17 @@ from fractions import Fraction
 ADMIN = "the-admin-token-for-scripts"
 
 
-def call(token, method, path, body=None):
-    """Returns the reply's JSON, with exact numbers. Any status but 2xx raises an HTTPError."""
+def call(token, method, path, body=None, timeout=60):
+    """Returns the reply's JSON, with exact numbers, or its CSV's rows. Any status but 2xx raises an HTTPError."""
     request = urllib.request.Request(
         os.environ["URL"] + path,
         method=method,
         data=None if body is None else json.dumps(body, default=float).encode(),
         headers={"authorization": f"Bearer {token}", "content-type": "application/json"},
     )
-    with urllib.request.urlopen(request, timeout=60) as reply:
+    with urllib.request.urlopen(request, timeout=timeout) as reply:
+        if reply.headers.get_content_type() == "text/csv":
+            return list(csv.DictReader(io.StringIO(reply.read().decode(), newline=""), strict=True))
         return json.loads(reply.read() or "null", parse_float=Fraction)
 
 

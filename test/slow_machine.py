@@ -16,5 +16,5 @@ with running(under=["valgrind", "--quiet", "--tool=none"]):
     course, teacher, _ = open_large_course(300, FINAL_DECIDES)
     listed = call(teacher, "GET", f"{course}/grades?target=62")["items"]
     assert [each["final_exam"]["status"] for each in listed] == ["needed"] * 100
-    for path in all_reads():
+    for path in all_reads(teacher):
         call(teacher, "GET", path)

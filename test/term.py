@@ -8,7 +8,7 @@ import random
 from concurrent.futures import ThreadPoolExecutor
 from fractions import Fraction
 
-from figures import check_comparison, round_down
+from figures import check_comparison, model_entry, round_down
 from service import add_person, call, open_course, running
 
 rng = random.Random(1)
@@ -17,6 +17,7 @@ CATEGORIES = [
     {"name": "Quizzes", "weight": 22.5, "drops_one": False, "late_penalty_per_day": 33},
     {"name": "Exams", "weight": 50, "drops_one": True, "late_penalty_per_day": 0},
 ]
+LETTERS = {"A": 90, "B": 80, "C": 70, "D": 60, "F": 0}
 
 
 def earned(mark, possible, category):
@@ -61,6 +62,10 @@ def model_grade(assignments, marks, open_counts_as=None):
         return None
     best = max(sum(w * r for w, r in zip(weights, ratios)) for ratios in itertools.product(*options))
     return round_down(100 * best / sum(weights))
+
+
+def model_letter(grade):
+    return None if grade is None else max((start, letter) for letter, start in LETTERS.items() if start <= grade)[1]
 
 
 def model_outlook(assignments, marks, target):
@@ -154,7 +159,7 @@ def compare_distributions():
 def add_student(section, marks):
     student, token = add_person("Sam")
     call(teacher, "PUT", f"{course}/students/{student}", {"section_id": section["id"]})
-    section["students"].append({"id": student, "token": token, "marks": marks})
+    section["students"].append({"id": student, "token": token, "marks": marks, "standing": "running"})
 
 
 def random_marks():
@@ -177,6 +182,9 @@ def compare_with_model(targets=(30, 70)):
             assert report["grade"] == model_grade(assignments, seen), student
             assert report["final_exam"] == model_outlook(assignments, seen, target), student
             assert report["categories"] == [model_subtotal(each, seen) for each in CATEGORIES], student
+            for shown in [report, summary]:
+                assert shown["letter"] == model_letter(shown["grade"]), student
+                assert shown["standing"] == student["standing"], student
             outlooks |= {report["final_exam"]["status"], summary["final_exam"]["status"]}
     compare_distributions()
     return outlooks
@@ -201,7 +209,7 @@ with running():
         section = call(teacher, "POST", f"{course}/sections", {"name": name})["id"]
         assistant_id, assistant = add_person("Ada")
         call(teacher, "PUT", f"{course}/sections/{section}/assistants/{assistant_id}")
-        sections.append({"id": section, "assistant": assistant, "students": []})
+        sections.append({"id": section, "name": name, "assistant": assistant, "students": []})
         for number in range(20):
             marks = random_marks()
             if number >= 15:  # These have only the final left, so nothing is open to their assistant.
@@ -241,3 +249,28 @@ with running():
         leaver = section["students"].pop(rng.randrange(20))
         call(teacher, "DELETE", f"{course}/students/{leaver['id']}")
         compare_distributions()
+
+    # The term ends with a project that nobody has marked, and with letters of the teacher's own.
+    project = {"category_id": CATEGORIES[-1]["id"], "title": "Project", "points_possible": 10}
+    assignments.append(call(teacher, "POST", f"{course}/assignments", project))
+    released = {a["id"] for a in assignments}
+    for assignment in released:
+        call(teacher, "PUT", f"{course}/assignments/{assignment}/release")
+    LETTERS = {"Honors": 55, "Merit": 42.5, "Pass": 30.25, "Fail": 0}
+    call(teacher, "PATCH", course, {"letters": [{"letter": letter, "from": n} for letter, n in LETTERS.items()]})
+
+    # Some students get more time, and then fewer of them do.
+    enrolled = sorted(((s, section) for section in sections for s in section["students"]), key=lambda e: e[0]["id"])
+    given_time = rng.sample([student["id"] for student, _ in enrolled], 30)
+    for incomplete in [given_time, given_time[:10]]:
+        call(teacher, "PUT", f"{course}/closing", {"incomplete": incomplete, "unmarked": "missing"})
+        entries = []
+        for student, section in enrolled:
+            standing = student["standing"] = "incomplete" if student["id"] in incomplete else "final"
+            if standing == "final":
+                student["marks"] = {a: student["marks"].get(a, {"status": "missing"}) for a in released}
+            grade = model_grade(assignments, student["marks"])
+            entries.append(model_entry(student["id"], "Sam", section["name"], grade, model_letter(grade), standing))
+        assert call(teacher, "GET", f"{course}/final-grades") == entries
+        assert call(teacher, "GET", f"{course}/closing")["incomplete"] == sorted(incomplete)
+    compare_with_model()
