@@ -314,3 +314,29 @@ pub fn report(
 
   describe(syllabus, sheet(syllabus, entered, view), view, target, letters)
 }
+
+// Closing leaves each final student like this. Then every assignment has a line, and each is in the
+// totals that give the grade, unless it's excused or dropped.
+pub proof fn finished_work_all_counts(
+  syllabus: [Policy],
+  entered: Marks,
+  target: Percent,
+  letters: Scale,
+) {
+  require every policy in syllabus {
+    every assignment in policy.assignments {
+      assignment.is_released and entered.get(assignment.id) is not none
+    }
+  }
+
+  claim if report(syllabus, entered, :released, target, letters) returns shown {
+    every at, policy in syllabus {
+      every place, assignment in policy.assignments {
+        line = shown.categories[at].work[place]
+        entered.get(assignment.id) is some(:excused)
+          or line.is_dropped
+          or (line.earned is not none and possible_on(line) == assignment.points_possible.units)
+      }
+    }
+  }
+}
