@@ -2,6 +2,7 @@
 
 An HTTP service for course grades, which keeps its data in Postgres. It weights categories, applies
 late penalties, drops the score that hurts most, and tells students what they need on the final.
+At the end of a term it makes the grades final, and lists them for the registrar.
 NOTES.md has the choices that were made where SPEC.md is silent.
 
 ## Running it
@@ -46,7 +47,7 @@ api "$sam" GET '/courses/1/grades/3?target=85'  # The grade is 80.00, and 88.34 
 | `GET /accounts` | any teacher | |
 | `GET /me`, `/departments`, `/courses` | anyone signed in | |
 | `POST /departments`, `PATCH /departments/:id` | admin | `name`, `head_id`? |
-| `POST /courses` | any teacher | `department_id`, `title`, `target_grade`?, `categories` |
+| `POST /courses` | any teacher | `department_id`, `title`, `target_grade`?, `letters`?, `categories` |
 | `GET /healthz` | anyone | |
 
 These are under `/courses/:course`, and are 404 to anyone who has no part in that course:
@@ -54,7 +55,7 @@ These are under `/courses/:course`, and are 404 to anyone who has no part in tha
 | Route | Who | Body |
 |-|-|-|
 | `GET` the course, `/categories`, `/sections`, `/assignments` | anyone in it | |
-| `PATCH` the course | teacher | `title`, `target_grade` |
+| `PATCH` the course | teacher | `title`, `target_grade`, `letters` |
 | `PUT /categories` | teacher | `categories`, each with `id`?, `name`, `weight`, `drops_one`?, `more_to_come`?, `late_penalty_per_day`? |
 | `POST /sections`, `DELETE /sections/:id` | teacher | `name` |
 | `PUT`, `DELETE /sections/:id/assistants/:account` | teacher | |
@@ -65,6 +66,8 @@ These are under `/courses/:course`, and are 404 to anyone who has no part in tha
 | `PUT`, `DELETE /assignments/:id/scores/:account` | teacher, assistant | `status`: `graded` with `points`, `late` with `points` and `days_late`, `missing` or `excused` |
 | `GET /students`, `/grades`, `/grades/:account` | teacher, assistant, student | |
 | `GET /distribution` | teacher, department head | |
+| `GET`, `PUT`, `DELETE /closing` | teacher | `incomplete`?, `unmarked`? |
+| `GET /final-grades` | teacher | |
 
 - An assistant reaches only their own sections' students, and a student only themselves.
 - Enrolling the head of the course's own department gets 409, with the code `heads_department`. A head
@@ -74,11 +77,14 @@ These are under `/courses/:course`, and are 404 to anyone who has no part in tha
   until the teacher withdraws them. They can still be moved to another section.
 - Grades and distributions use released scores. With `?scores=all` they use unreleased ones too,
   which is for the teacher, and for assistants on `/grades`.
-- On `/grades` and `/grades/:account`, `?target=85` replaces the course's target.
+- On `/grades` and `/grades/:account`, `?target=85` replaces the course's target. Or `?target_letter=B`
+  makes that letter's `from` the target. Write B+ as `B%2B`. An unknown letter, or both at once, is 400.
+- A grade comes with its `letter`, which is the first whose `from` it reaches, or null with no grade. It
+  also has the student's `standing`: `running` in an open course, and else `final` or `incomplete`.
 - A list that has `items` takes `?limit=` (up to 100) and `?after=`, which is the last page's `next`.
   Lists of students, scores and grades also take `?section_id=`.
-- Each server works on four distributions at a time, and three for any one person. Others wait their
-  turn for up to 30 s, and then get 503 with `Retry-After`.
+- Each server works on four distributions or registrar's lists at a time, and three for any one person.
+  Others wait their turn for up to 30 s, and then get 503 with `Retry-After`.
 - A write that's repeated within a day with the same `Idempotency-Key` header is done once, apart
   from issuing a token.
 
@@ -117,10 +123,73 @@ that already has some and doesn't have `more_to_come`. Nor can it know of scores
 Either can make any of these answers false, as can a change to the weights, the drops, the penalties or
 the points possible.
 
+## Ending a term
+
+These steps are the teacher's. The commands go on from the example at the top.
+
+**1. Check the letters.** They're A 90, B 80, C 70, D 60 and F 0 unless you give others: 1 to 20 distinct
+letters of 1 to 8 characters, whose `from` falls strictly and ends at 0.
+
+```sh
+api "$tess" PATCH /courses/1 '{"letters":[{"letter":"Pass","from":60},{"letter":"Fail","from":0}]}'
+```
+
+**2. See what's left to do.** `GET /closing` has `is_closed`, and these lists, in order of id:
+
+| List | Has | What to do |
+|-|-|-|
+| `open_categories` | Categories with no assignments, or with `more_to_come` | Add the work or remove the category, and turn `more_to_come` off. |
+| `unreleased` | Assignments that aren't released | Release them. |
+| `unmarked` | Each `assignment_id` that lacks scores, and for how many `students` | Enter the scores, or see step 3. |
+| `incomplete` | Students who were given more time | See step 5. |
+
+```sh
+api "$tess" GET /courses/1/closing  # The final is unreleased and unmarked.
+api "$tess" PUT /courses/1/assignments/2/release
+```
+
+**3. Close the course,** with `{}` if everyone has every score. `incomplete` lists enrolled students who
+get more time, and `"unmarked":"missing"` records `missing` wherever any other has no score. Drops then
+apply as usual. You get 409 `not_ready`, and nothing changes, if a category is open, an assignment is
+unreleased, or a student who isn't incomplete would still lack a score. Withdrawn students play no part.
+
+```sh
+api "$tess" PUT /courses/1/closing '{"incomplete":[3],"unmarked":"missing"}'
+```
+
+Everyone else is now `final`. Incomplete students' scores can still be entered and removed, and they
+still get a running grade, a letter and advice about the final. You can appoint and dismiss assistants,
+close again and reopen. Any other write gets 409 `course_closed`.
+
+**4. Send the registrar the list.** It's CSV (RFC 4180, UTF-8), with a row for each enrolled student, in
+order of id. `grade` and `letter` are empty for one who's incomplete or has no grade. While the course is
+open, it's 409 `course_open`.
+
+```sh
+api "$tess" GET /courses/1/final-grades
+# student_id,name,section,grade,letter,standing
+# 3,Sam,Monday,,,incomplete
+```
+
+**5. Finish the incomplete students.** Once their work is marked, close again, and list just those who
+still need time. **Anyone who's left off becomes final,** by step 3's rules. Listing a student who's
+already final gets 409 `course_closed`.
+
+```sh
+api "$tess" PUT /courses/1/assignments/2/scores/3 '{"status":"graded","points":90}'
+api "$tess" PUT /courses/1/closing '{}'
+api "$tess" GET /courses/1/final-grades  # 3,Sam,Monday,86.00,Pass,final
+```
+
+**To correct a final grade,** reopen the course with `DELETE /closing`. Everyone is then `running`, so
+note who's incomplete first, and list them again when you close. The scores that closing recorded stay,
+as ordinary scores.
+
 ## What's proved
 
 These hold for every input on which the code returns an answer. They start from the rows that the SQL
-has loaded, and stop before a reply is written as JSON. They say nothing of timing or of a panic.
+has loaded, and stop before a reply is written as JSON or CSV. They say nothing of timing or of a
+panic.
 
 **The arithmetic**
 
@@ -133,6 +202,8 @@ has loaded, and stop before a reply is written as JSON. They say nothing of timi
   of drops gives a higher grade, and nor does dropping nothing.
 - The running grade is the exact weighted mean of the categories that have work that counts, rounded
   down to a hundredth. A higher score never lowers it.
+- A letter is the first whose `from` the grade reaches, and it's null just when the grade is. The
+  target that's found for a letter is its `from`, and a grade of exactly that gets that letter.
 - `final_exam` is the first status in the table above that fits, with the figures that it describes.
 - A target that's `secured` is reached however the term ends, and one that's `out_of_reach` isn't:
   no ending beats `best_grade`. In an ending, the final and each piece of open work may get any mark,
@@ -145,12 +216,16 @@ has loaded, and stop before a reply is written as JSON. They say nothing of timi
 
 **What's shown**
 
-- A report's `grade`, `final_exam` and subtotals, and each line's `score`, `earned` and `is_dropped`,
-  are what that arithmetic gives. A `percent` is its subtotal's, rounded down.
+- A report's `grade`, `letter`, `final_exam` and subtotals, and each line's `score`, `earned` and
+  `is_dropped`, are what that arithmetic gives. A `percent` is its subtotal's, rounded down.
 - A report's lines add up to its subtotals, without the dropped, excused and unmarked ones. Its grade
   is the weighted mean of those subtotals.
-- An entry in the list of grades has the same `grade`, `target` and `final_exam` as a report of the
-  same scores. A distribution uses the same running grade.
+- If every assignment is released and has a score, a report leaves out only those that are excused or
+  dropped. That closing leaves each final student like that is only tested.
+- An entry in the list of grades has the same `grade`, `letter`, `target` and `final_exam` as a report
+  of the same scores. A distribution uses the same running grade.
+- A final student's row for the registrar has the same `grade` and `letter` as a report of the same
+  scores, and an incomplete student's has neither.
 - A distribution's counts, bands, mean, lowest and highest are those of the grades that it's given.
   At most half of them are below its median, and at most half are above.
 
@@ -172,21 +247,25 @@ head in one of its courses.
 
 ## What's only tested
 
-- Who may see and change what. src/access.tests tries each route but the admin's as a stranger, in
-  each role and after leaving, and checks which scores a caller's SQL can reach. src/two_parts.tests
-  has the people who have two parts.
+- Closing and reopening, and each student's `standing`, in src/closing.tests. That a final grade can't
+  change, even by a write at the same time as the closing, is in src/closed.tests.
+- Who may see and change what. src/access.tests tries each route as a stranger, in each role and after
+  leaving, and checks which scores a caller's SQL can reach. It leaves the admin's routes, `PUT /closing`
+  and the registrar's list to their own scenes. src/two_parts.tests has the people who have two parts.
 - That a head keeps their access as a teacher enrolls, withdraws, appoints and dismisses people, in
   src/oversight.tests.
 - That no status, header or body tells a student or a head of an unreleased score, or tells a classmate
   or another section's assistant of any. src/secrecy.tests finds the GET routes and any new write
   itself. Of today's writes, it sends the four whose answers depend on scores.
-- Loading the right rows for the arithmetic, and writing its answers as JSON. test/term.py compares
-  the built program's reports, lists and distributions with an independent model's.
+- Loading the right rows for the arithmetic, and writing its answers as JSON or CSV. test/term.py
+  compares the built program's reports, lists and distributions with an independent model's.
 - Which students are in a distribution, and in which section, and that the median of an even number
   of grades is halfway between the middle two.
 - Writes at the same time, retries and restarts.
 - The largest course, in test/largest.py, whose distribution is compared with its 5,000 students' own
-  grades. Its 1.5 million scores take 2 to 4 s to compare across sections, and the other routes that it
-  times take up to about 0.2 s.
+  grades. Its 1.5 million scores take 2 to 5 s to compare across sections or to list for the registrar.
+  Closing it takes about a second, and the other routes that it times take up to about 0.3 s.
+- Closing that course with all 1.5 million to record as missing, in slow/all_missing.py, which is run
+  by hand. That takes over a minute.
 - That every GET route answers 20 requests at once in a large course, in test/crowd.py, and on a
   machine that's several times slower, in test/slow_machine.py, which needs Valgrind.
