@@ -248,7 +248,8 @@ head in one of its courses.
 ## What's only tested
 
 - Closing and reopening, and each student's `standing`, in src/closing.tests. That a final grade can't
-  change, even by a write at the same time as the closing, is in src/closed.tests.
+  change, even by a write at the same time as the closing, is in src/closed.tests and
+  test/stalled_write.py.
 - Who may see and change what. src/access.tests tries each route as a stranger, in each role and after
   leaving, and checks which scores a caller's SQL can reach. It leaves the admin's routes, `PUT /closing`
   and the registrar's list to their own scenes. src/two_parts.tests has the people who have two parts.
