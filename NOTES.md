@@ -2,9 +2,7 @@
 
 ## Open questions about the spec
 
-- Will the registrar open the list in a spreadsheet? The ticket asks for RFC 4180 and for just what the
-  report says, so names, sections and letters are written as they are. A spreadsheet would run one that
-  begins with `=`, `+`, `-` or `@` as a formula. Only the admin and the course's teacher can write them.
+None.
 
 ## Rules that must always hold
 
@@ -24,6 +22,9 @@
 10. Once my standing is `final`, my grade and letter can't change unless the teacher reopens the course,
     and the registrar's list says what my report does.
 11. My final grade leaves out no assignment, except those that are excused or dropped.
+12. My grade and letter are the same in my report, in the list of grades and, once they're final, in the
+    registrar's list.
+13. In a course that doesn't have `rounds_grades`, no figure is rounded to a whole percent.
 
 ## Other rules
 
@@ -34,7 +35,11 @@
   assistant gives the number of days, so there are no due dates.
 - The final exam is never dropped, even in a category that drops a score.
 - There's no extra credit: a score above the points possible is refused.
-- A grade is rounded down, to a hundredth of a percent, so 89.999 doesn't reach 90.
+- A grade is rounded down, to a hundredth of a percent, so 89.999 doesn't reach 90. In a course with
+  `rounds_grades` it goes to the nearest whole percent instead, so 89.5 is 90 and 89.499 is 89. Letters and
+  distributions use that grade. Scores, penalties, drops and subtotals are the same either way.
+- In such a course it's the rounded grade that has to reach a target, as rules 6 and 7 need, and
+  `best_grade` is rounded too. Targets and letters' `from` aren't, so it takes 90.5 to reach 90.01.
 - The running grade leaves out work that has no score, and any category in which nothing counts yet.
   The other categories keep their proportions. With nothing that counts, the grade is null.
 - A category's only score isn't dropped. Nor is any score, if every allowed drop would hurt, which
@@ -68,5 +73,7 @@
 - In a closed course, a body that can't be read is still 400, and a score is still 404 if its student or
   assignment isn't one that the caller can reach. A write from before the closing that's repeated with
   its `Idempotency-Key` gets its first reply.
+- The registrar's own system reads the list, so names, sections and letters are written as they are, even
+  if they look like formulas.
 - A course may have 50 categories, 300 assignments, 500 sections and 5,000 students. Numbers have two
   decimal places, points go up to 100,000, days late to 10,000, and names to 200 characters.
