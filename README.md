@@ -171,6 +171,10 @@ api "$tess" GET /courses/1/final-grades
 # 3,Sam,Monday,,,incomplete
 ```
 
+**Take care if you open the list in a spreadsheet.** It's meant for the registrar's own system, so names,
+sections and letters are exactly as they were entered. A spreadsheet may take one that begins with `=`,
+`+`, `-` or `@` for a formula, and run it. Import those columns as text.
+
 **5. Finish the incomplete students.** Once their work is marked, close again, and list just those who
 still need time. **Anyone who's left off becomes final,** by step 3's rules. Listing a student who's
 already final gets 409 `course_closed`.
