@@ -195,12 +195,14 @@ pub fn create_course(
   department_id: Int,
   title: Str,
   target_grade: Percent,
+  rounds_grades: Bool,
   letters: Scale,
 ) -> Teacher {
   course_id = row.required(tx.execute_one<Int>("""
-    insert into {Courses.rows()} (department_id, teacher_id, title, target_grade, letters)
+    insert into {Courses.rows()}
+      (department_id, teacher_id, title, target_grade, rounds_grades, letters)
     values ({department_id}, {account_id(teacher.caller)}, {title}, {target_grade},
-      {json.AsText(letters)})
+      {rounds_grades}, {json.AsText(letters)})
     returning id
     """))
 

@@ -26,6 +26,7 @@ pub data Course is Json, Row {
   teacher_id: Int,
   title: Text,
   target_grade: Percent,
+  rounds_grades: Bool,
   letters: json.AsText<Scale>,
 }
 
@@ -44,6 +45,7 @@ data NewCourse is Json {
   department_id: Int,
   title: Name,
   target_grade: Percent = 60,
+  rounds_grades: Bool = false,
   letters: Scale = scale.usual,
   categories: Scheme,
 }
@@ -51,19 +53,31 @@ data NewCourse is Json {
 fn add_course(caller: AnyTeacher, edit tx: Tx, new: NewCourse) -> Created<Course> {
   found = tx.one<Int>("select id from {access.departments()} where id = {new.department_id}")
   department_id = error.check_field("department_id", found, "isn't a department")
-  teacher =
-    access.create_course(caller, edit tx, department_id, new.title, new.target_grade, new.letters)
+  teacher = access.create_course(
+    caller,
+    edit tx,
+    department_id,
+    new.title,
+    new.target_grade,
+    new.rounds_grades,
+    new.letters,
+  )
   categories.save(teacher, edit tx, new.categories)
   Created(show_course(teacher.participant, edit tx))
 }
 
-data Details is Json, Row { title: Name, target_grade: Percent, letters: json.AsText<Scale> }
+data Details is Json, Row {
+  title: Name,
+  target_grade: Percent,
+  rounds_grades: Bool,
+  letters: json.AsText<Scale>,
+}
 
 fn change_course(teacher: Teacher, edit tx: Tx, patch: http.Patch<Details>) -> Course {
   details = patch.applied_to(row.required(tx.one<Details>("select * from {teacher.course()}")))
   row.required(tx.execute_one<Course>("""
     update {teacher.course()} set title = {details.title}, target_grade = {details.target_grade},
-      letters = {details.letters}
+      rounds_grades = {details.rounds_grades}, letters = {details.letters}
     where true returning *
     """))
 }

@@ -26,7 +26,7 @@ test "a course is seen by its teacher and its head, and changed only by its teac
     expect course.tess.client.patch(course.path, change).status() == 200
     expect course.hana.client.get(course.path).body
       == `{"id":1,"department_id":1,"teacher_id":3,"title":"Algebra","target_grade":72.50,`
-        + "\"letters\":{usual_letters}}"
+        + "\"rounds_grades\":false,\"letters\":{usual_letters}}"
   })
 }
 
@@ -219,5 +219,52 @@ test "a course from before the upgrade has the usual letters, and is open" {
   test_db.run(main.main, database.Migrations.steps[..18], inserts: [old_course], () => {
     expect school.admin().get("/courses/1").json_at("letters") == usual_letters
     expect school.admin().get("/courses/1/closing").json_at("is_closed") == "false"
+  })
+}
+
+// ## Rounding
+
+fn rounding_course(value: Str) -> Text {
+  course_body(1, "New").replace(`"title"`, "\"rounds_grades\":{value},\"title\"")
+}
+
+test "a course rounds its grades only if its teacher says so" {
+  with_server(() => {
+    course = open_course()
+    tess = course.tess.client
+    expect tess.get(course.path).json_at("rounds_grades") == "false"
+    expect tess.post("/courses", rounding_course("true")).json_at("rounds_grades") == "true"
+    expect tess.post("/courses", rounding_course("false")).json_at("rounds_grades") == "false"
+    listed = course.hana.client.get("/courses")
+    expect [0, 1, 2].map(at => listed.json_at("items.{at}.rounds_grades"))
+      == ["false", "true", "false"]
+
+    expect tess.patch(course.path, `{"rounds_grades":true}`).json_at("rounds_grades") == "true"
+    expect tess.patch(course.path, `{"title":"Sums"}`).json_at("rounds_grades") == "true"
+    expect tess.patch(course.path, `{"rounds_grades":false}`).json_at("rounds_grades") == "false"
+  })
+}
+
+test "rounds_grades is true or false, and only the teacher changes it" {
+  with_server(() => {
+    course = open_course()
+    tess = course.tess.client
+    expect tess.patch(course.path, `{"rounds_grades":true}`).status() == 200
+    for wrong in [`"yes"`, `"true"`, "1", "0", "null"] {
+      expect tess.post("/courses", rounding_course(wrong)).status() == 400
+      expect tess.patch(course.path, "\{\"rounds_grades\":{wrong}}").status() == 400
+    }
+
+    monday = course.open_section("Monday")
+    for person in [monday.assistant, course.add_student("Ann", monday), course.hana] {
+      expect person.client.patch(course.path, `{"rounds_grades":false}`).status() == 403
+      expect person.client.get(course.path).json_at("rounds_grades") == "true"
+    }
+  })
+}
+
+test "a course from before the upgrade doesn't round" {
+  test_db.run(main.main, database.Migrations.steps[..21], inserts: [old_course], () => {
+    expect school.admin().get("/courses/1").json_at("rounds_grades") == "false"
   })
 }

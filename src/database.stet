@@ -201,5 +201,10 @@ pub Migrations is db.Schema {
       "add_is_incomplete",
       "alter table enrollment add column is_incomplete boolean not null default false",
     ),
+    // An older build would show final grades without their rounding, so it mustn't start.
+    db.step(
+      "add_rounds_grades",
+      "alter table course add column rounds_grades boolean not null default false",
+    ).block_rollback(),
   ]
 }
