@@ -5,11 +5,12 @@ import server/db { Tx }
 import server/http
 import server/verbs { Verbs }
 import ./access { Reviewer }
+import ./courses
 import ./grades
 import ./grading/distribution { Distribution, summarize }
 import ./grading/marks { Percent }
 import ./grading/report { Marks, Policy, View, agree_if_released }
-import ./grading/weighting { running_grade }
+import ./grading/weighting { Rounding, running_grade }
 import ./scores
 import ./sections { Section }
 import ./whole_course
@@ -34,12 +35,13 @@ fn compare_in_turn(reviewer: Reviewer, question: Question) -> Comparison {
 
 fn compare_sections(reviewer: Reviewer, edit tx: Tx, question: Question) -> Comparison {
   rows = reviewer.scores(question.scores)
+  rounding = courses.show_course(reviewer.participant, edit tx).rounding()
   syllabus = grades.load_syllabus(reviewer.participant, edit tx)
   seats = tx.all<Seat>("select * from {reviewer.enrollments()} order by student_id")
   var graded = List<Graded>()
   for batch in seats.chunks(whole_course.students_per_batch) {
     entered = scores.marks_of(batch.map(seat => seat.student_id), rows, edit tx)
-    graded.append(grade_batch(batch, syllabus, entered, question.scores))
+    graded.append(grade_batch(batch, syllabus, entered, question.scores, rounding))
   }
 
   compare(graded, sections.list_sections(reviewer.participant, edit tx).sections, question.scores)
@@ -48,18 +50,23 @@ fn compare_sections(reviewer: Reviewer, edit tx: Tx, question: Question) -> Comp
 // All that a comparison knows of one student.
 data Graded { section_id: Int, grade: Percent? }
 
-fn grade_batch(seats: [Seat], syllabus: [Policy], entered: [Marks], view: View) -> List<Graded>
-    fails nothing {
+fn grade_batch(
+  seats: [Seat],
+  syllabus: [Policy],
+  entered: [Marks],
+  view: View,
+  rounding: Rounding,
+) -> List<Graded> fails nothing {
   proved require entered.size == seats.size
   claim result.size == seats.size
   claim every at, seat in seats {
     result[at].section_id == seat.section_id
-      and result[at].grade == running_grade(report.sheet(syllabus, entered[at], view))
+      and result[at].grade == running_grade(report.sheet(syllabus, entered[at], view), rounding)
   }
 
   List.filled_by(seats.size, at => Graded {
     section_id: seats[at].section_id,
-    grade: running_grade(report.sheet(syllabus, entered[at], view)),
+    grade: running_grade(report.sheet(syllabus, entered[at], view), rounding),
   })
 }
 
@@ -86,10 +93,11 @@ pub proof fn comparison_hides_unreleased_scores(
   syllabus: [Policy],
   a: [Marks],
   b: [Marks],
+  rounding: Rounding,
 ) {
   require a.size == seats.size, b.size == a.size
   require every at in 0..a.size { agree_if_released(syllabus, a[at], b[at]) }
-  claim if grade_batch(seats, syllabus, a, :released) returns first {
-    if grade_batch(seats, syllabus, b, :released) returns second { first == second }
+  claim if grade_batch(seats, syllabus, a, :released, rounding) returns first {
+    if grade_batch(seats, syllabus, b, :released, rounding) returns second { first == second }
   }
 }

@@ -15,7 +15,7 @@ import ./grading/final_exam { Outlook }
 import ./grading/marks { Percent }
 import ./grading/report { Assignment, Marks, Policy, Report, View, agree_if_released }
 import ./grading/scale { Letter, Scale, letter_for }
-import ./grading/weighting { running_grade }
+import ./grading/weighting { Rounding, running_grade }
 import ./scores
 import ./students { InSection, Standing, Student }
 
@@ -76,7 +76,14 @@ fn show_grade(caller: Participant, edit tx: Tx, student: Int, question: Question
   target = question.target_in(course)
   syllabus = load_syllabus(caller, edit tx)
   entered = scores.marks_of([student], caller.scores(), edit tx)
-  shown = report.report(syllabus, entered[0], question.scores, target, course.letters.value)
+  shown = report.report(
+    syllabus,
+    entered[0],
+    question.scores,
+    target,
+    course.letters.value,
+    course.rounding(),
+  )
   WithStanding { standing, report: format.Flat(shown) }
 }
 
@@ -106,7 +113,15 @@ fn list_grades(
   target = question.target_in(course)
   syllabus = load_syllabus(caller, edit tx)
   entered = scores.marks_of(page.items.map(each => each.student_id), caller.scores(), edit tx)
-  summarize_page(page, syllabus, entered, question.scores, target, course.letters.value)
+  summarize_page(
+    page,
+    syllabus,
+    entered,
+    question.scores,
+    target,
+    course.letters.value,
+    course.rounding(),
+  )
 }
 
 fn summarize(
@@ -116,6 +131,7 @@ fn summarize(
   view: View,
   target: Percent,
   letters: Scale,
+  rounding: Rounding,
 ) -> Summary {
   claim result.student_id == student.student_id
     and result.name == student.name
@@ -123,7 +139,7 @@ fn summarize(
     and result.standing == student.standing
 
   // The list never disagrees with the student's own report.
-  claim if report.report(syllabus, entered, view, target, letters) returns own {
+  claim if report.report(syllabus, entered, view, target, letters, rounding) returns own {
     result.grade == own.grade
       and result.letter == own.letter
       and result.target == own.target
@@ -131,7 +147,7 @@ fn summarize(
   }
 
   sheet = report.sheet(syllabus, entered, view)
-  grade = running_grade(sheet)
+  grade = running_grade(sheet, rounding)
   Summary {
     student_id: student.student_id,
     name: student.name,
@@ -140,7 +156,7 @@ fn summarize(
     grade,
     letter: letter_for(letters, grade),
     target,
-    final_exam: final_exam.outlook(sheet, target),
+    final_exam: final_exam.outlook(sheet, target, rounding),
   }
 }
 
@@ -151,16 +167,17 @@ fn summarize_page(
   view: View,
   target: Percent,
   letters: Scale,
+  rounding: Rounding,
 ) -> Page<Summary> fails nothing {
   proved require entered.size == page.items.size
   claim result.next == page.next and result.items.size == page.items.size
   claim every at, student in page.items {
-    result.items[at] == summarize(student, syllabus, entered[at], view, target, letters)
+    result.items[at] == summarize(student, syllabus, entered[at], view, target, letters, rounding)
   }
 
   items = List.filled_by(
     page.items.size,
-    at => summarize(page.items[at], syllabus, entered[at], view, target, letters),
+    at => summarize(page.items[at], syllabus, entered[at], view, target, letters, rounding),
   )
   Page { items, next: page.next }
 }
@@ -173,17 +190,18 @@ pub proof fn list_hides_unreleased_scores(
   b: [Marks],
   target: Percent,
   letters: Scale,
+  rounding: Rounding,
 ) {
   require a.size == page.items.size, b.size == a.size
   require every at in 0..a.size { agree_if_released(syllabus, a[at], b[at]) }
-  claim if summarize_page(page, syllabus, a, :released, target, letters) returns first {
-    if summarize_page(page, syllabus, b, :released, target, letters) returns second {
+  claim if summarize_page(page, syllabus, a, :released, target, letters, rounding) returns first {
+    if summarize_page(page, syllabus, b, :released, target, letters, rounding) returns second {
       first.items == second.items and first.next == second.next
     }
   }
 
-  if summarize_page(page, syllabus, a, :released, target, letters) returns first
-      and summarize_page(page, syllabus, b, :released, target, letters) returns second {
+  if summarize_page(page, syllabus, a, :released, target, letters, rounding) returns first
+      and summarize_page(page, syllabus, b, :released, target, letters, rounding) returns second {
     prove every at in 0..a.size { first.items[at] == second.items[at] } by {
       report.sheet_hides_unreleased_scores(syllabus, a[at], b[at])
     }

@@ -10,7 +10,7 @@ import ./grades
 import ./grading/marks { Percent }
 import ./grading/report { Marks, Policy }
 import ./grading/scale { Letter, Scale, letter_for }
-import ./grading/weighting { running_grade }
+import ./grading/weighting { Rounding, running_grade }
 import ./scores
 import ./sections
 import ./students { Standing, Student }
@@ -44,7 +44,7 @@ fn write_list(teacher: Teacher, edit tx: Tx) -> Text {
     fail error.conflict("The course is open.", code: "course_open")
   }
 
-  letters = courses.show_course(caller, edit tx).letters.value
+  course = courses.show_course(caller, edit tx)
   syllabus = grades.load_syllabus(caller, edit tx)
   listed = sections.list_sections(caller, edit tx).sections
   section_names = Map.of(listed, section => (section.id.value, section.name))
@@ -58,9 +58,9 @@ fn write_list(teacher: Teacher, edit tx: Tx) -> Text {
     for at, student in batch {
       section =
         section_names.get(student.section_id) else panic("a student's section is the course's")
-      out.write_record(entry_for(student, section, syllabus, entered[at], letters)) catch _ {
-        panic("each of an entry's fields fits in a cell")
-      }
+      entry =
+        entry_for(student, section, syllabus, entered[at], course.letters.value, course.rounding())
+      out.write_record(entry) catch _ { panic("each of an entry's fields fits in a cell") }
     }
   }
 
@@ -73,6 +73,7 @@ fn entry_for(
   syllabus: [Policy],
   entered: Marks,
   letters: Scale,
+  rounding: Rounding,
 ) -> Entry fails nothing {
   claim result.student_id == student.student_id
     and result.name == student.name
@@ -82,7 +83,7 @@ fn entry_for(
   // The registrar is told a final grade just as the student is, and isn't told one that may change.
   claim if student.standing is :final {
     every target: Percent {
-      if report.report(syllabus, entered, :released, target, letters) returns own {
+      if report.report(syllabus, entered, :released, target, letters, rounding) returns own {
         result.grade == own.grade and result.letter == own.letter
       }
     }
@@ -91,7 +92,7 @@ fn entry_for(
   }
 
   grade = if student.standing is :final {
-    running_grade(report.sheet(syllabus, entered, :released))
+    running_grade(report.sheet(syllabus, entered, :released), rounding)
   } else {
     none
   }

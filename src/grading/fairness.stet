@@ -2,7 +2,9 @@
 // marks.
 import ./category { Category, Tally, Work, counts, earned_in, is_at_least, possible_in }
 import ./marks { Percent }
-import ./weighting { Share, counted_weight, denominator, numerator, weighted_mean }
+import ./weighting {
+  Rounding, Share, counted_weight, denominator, grade_of, numerator, weighted_mean,
+}
 
 // ## One category
 
@@ -173,10 +175,10 @@ pub spec fn improves(worse: Category, better: Category) -> Bool {
     }
 }
 
-pub proof fn grade_never_falls(worse: [Category], better: [Category]) {
+pub proof fn grade_never_falls(worse: [Category], better: [Category], rounding: Rounding) {
   require better.size == worse.size, every at in 0..worse.size { improves(worse[at], better[at]) }
-  claim if weighting.running_grade(worse) is some(before) {
-    weighting.running_grade(better) is some(after) and after >= before
+  claim if weighting.running_grade(worse, rounding) is some(before) {
+    weighting.running_grade(better, rounding) is some(after) and after >= before
   }
 
   prove every at in 0..worse.size {
@@ -192,14 +194,14 @@ pub proof fn grade_never_falls(worse: [Category], better: [Category]) {
 // ## The drops
 
 // No other choice of drops gives a higher grade, and nor does dropping nothing.
-pub proof fn drops_help_most(categories: [Category], other: [Share]) {
+pub proof fn drops_help_most(categories: [Category], other: [Share], rounding: Rounding) {
   require other.size == categories.size
   require every at, share in other {
     share.weight == categories[at].weight and category.could_be_left(share.tally, categories[at])
   }
 
-  claim if weighted_mean(other) is some(otherwise) {
-    weighting.running_grade(categories) is some(grade) and grade >= otherwise
+  claim if grade_of(other, rounding) is some(otherwise) {
+    weighting.running_grade(categories, rounding) is some(grade) and grade >= otherwise
   }
 
   mean_never_falls(other, weighting.shares_of(categories))

@@ -4,7 +4,7 @@ import ./category { Category, Work, counts, earned_in }
 import ./fairness
 import ./marks { Hundredths, OnTime, Percent, Points, PointsPossible }
 import ./open_work { grade_at, may_end_as }
-import ./weighting { running_grade }
+import ./weighting { Rounding, running_grade }
 
 pub data Needed { points: Points, points_possible: PointsPossible }
 pub data OutOfReach { best_grade: Percent }
@@ -71,20 +71,33 @@ fn with_score(categories: [Category], place: Place, hundredths: Int) -> List<Cat
 }
 
 // The running grade if that work were handed in on time, and got this many hundredths of a point.
-pub fn grade_with(categories: [Category], place: Place, hundredths: Int) -> Percent {
+pub fn grade_with(
+  categories: [Category],
+  place: Place,
+  hundredths: Int,
+  rounding: Rounding,
+) -> Percent {
   proved require can_score(categories, place, hundredths)
 
-  running_grade(with_score(categories, place, hundredths)) else panic("that score counts")
+  running_grade(with_score(categories, place, hundredths), rounding) else panic("that score counts")
 }
 
 // So if a hundredth of a point less than the mark needed falls short, every lower mark does.
-pub proof fn more_points_never_hurt(categories: [Category], place: Place, fewer: Int, more: Int) {
+pub proof fn more_points_never_hurt(
+  categories: [Category],
+  place: Place,
+  fewer: Int,
+  more: Int,
+  rounding: Rounding,
+) {
   require can_score(categories, place, fewer), can_score(categories, place, more), fewer <= more
-  claim grade_with(categories, place, fewer) <= grade_with(categories, place, more)
+  claim grade_with(categories, place, fewer, rounding)
+    <= grade_with(categories, place, more, rounding)
 
   fairness.grade_never_falls(
     with_score(categories, place, fewer),
     with_score(categories, place, more),
+    rounding,
   )
 }
 
@@ -95,38 +108,48 @@ spec fn is_least_mark(
   place: Place,
   target: Percent,
   mark: Points?,
+  rounding: Rounding,
 ) -> Bool {
   possible = categories[place.category].work[place.work].possible
   match mark {
-    none => grade_with(categories, place, possible.units) < target
+    none => grade_with(categories, place, possible.units, rounding) < target
     some(points) => points <= possible
-      and grade_with(categories, place, points.units) >= target
+      and grade_with(categories, place, points.units, rounding) >= target
       and (points == 0
-        or (grade_with(categories, place, points.units - 1) returns _
-          and grade_with(categories, place, points.units - 1) < target))
+        or (grade_with(categories, place, points.units - 1, rounding) returns _
+          and grade_with(categories, place, points.units - 1, rounding) < target))
   }
 }
 
 // This searches and doesn't solve an equation, because the final's mark can change which score is
 // dropped.
-fn least_mark(categories: [Category], place: Place, target: Percent) -> Points? {
+fn least_mark(
+  categories: [Category],
+  place: Place,
+  target: Percent,
+  rounding: Rounding,
+) -> Points? {
   proved require is_in(place, categories)
-  claim is_least_mark(categories, place, target, result)
+  claim is_least_mark(categories, place, target, result, rounding)
 
   possible = categories[place.category].work[place.work].possible
-  if grade_with(categories, place, 0) >= target { return 0 }
-  if grade_with(categories, place, possible.units) < target { return none }
+  if grade_with(categories, place, 0, rounding) >= target { return 0 }
+  if grade_with(categories, place, possible.units, rounding) < target { return none }
 
   var too_few = 0, enough = possible.units
   while enough - too_few > 1 {
     // The answer is always above `too_few`, and no more than `enough`.
     invariant 0 <= too_few < enough <= possible.units
-    invariant grade_with(categories, place, too_few) returns _
-      and grade_with(categories, place, too_few) < target
-    invariant grade_with(categories, place, enough) >= target
+    invariant grade_with(categories, place, too_few, rounding) returns _
+      and grade_with(categories, place, too_few, rounding) < target
+    invariant grade_with(categories, place, enough, rounding) >= target
 
     middle = (too_few + enough) / 2
-    if grade_with(categories, place, middle) >= target { enough = middle } else { too_few = middle }
+    if grade_with(categories, place, middle, rounding) >= target {
+      enough = middle
+    } else {
+      too_few = middle
+    }
   }
 
   Hundredths.units(enough)
@@ -149,42 +172,50 @@ fn has_open_work(categories: [Category], final: Place) -> Bool {
 }
 
 // With no open work, the final's mark is all that an ending can vary.
-proof fn final_decides(categories: [Category], place: Place, ending: [Category], hundredths: Int) {
+proof fn final_decides(
+  categories: [Category],
+  place: Place,
+  ending: [Category],
+  hundredths: Int,
+  rounding: Rounding,
+) {
   require can_score(categories, place, hundredths), not has_open_work(categories, place)
   require may_end_as(categories, ending), counts(ending[place.category].work[place.work])
 
   spec later = ending[place.category]
   spec earned = earned_in(later.work[place.work], later.late_penalty_per_day)
-  spec level = grade_with(categories, place, hundredths)
-  claim running_grade(ending) is some(grade)
+  spec level = grade_with(categories, place, hundredths, rounding)
+  claim running_grade(ending, rounding) is some(grade)
     and (earned < hundredths or grade >= level)
     and (earned > hundredths or grade <= level)
 
   trial = with_score(categories, place, hundredths)
-  if earned >= hundredths { fairness.grade_never_falls(trial, ending) }
-  if earned <= hundredths { fairness.grade_never_falls(ending, trial) }
+  if earned >= hundredths { fairness.grade_never_falls(trial, ending, rounding) }
+  if earned <= hundredths { fairness.grade_never_falls(ending, trial, rounding) }
 }
 
-pub fn outlook(categories: [Category], target: Percent) -> Outlook {
+// It's the grade as the course rounds it that has to reach the target.
+pub fn outlook(categories: [Category], target: Percent, rounding: Rounding) -> Outlook {
   claim match find_final(categories) {
     none => result is :no_final
     some(place) => {
       exam = categories[place.category].work[place.work]
       if exam.mark is not none {
         result is :already_marked
-      } else if grade_at(categories, :zero) >= target {
+      } else if grade_at(categories, :zero, rounding) >= target {
         result is :secured
-      } else if grade_at(categories, :full_marks) < target {
-        result is :out_of_reach(short) and short.best_grade == grade_at(categories, :full_marks)
+      } else if grade_at(categories, :full_marks, rounding) < target {
+        result is :out_of_reach(short)
+          and short.best_grade == grade_at(categories, :full_marks, rounding)
       } else if has_open_work(categories, place) {
         result is :estimate(estimate)
           and estimate.points_possible == exam.possible
-          and is_least_mark(categories, place, target, estimate.points)
+          and is_least_mark(categories, place, target, estimate.points, rounding)
       } else {
         result is :needed(needed)
           and needed.points > 0
           and needed.points_possible == exam.possible
-          and is_least_mark(categories, place, target, needed.points)
+          and is_least_mark(categories, place, target, needed.points, rounding)
       }
     }
   }
@@ -195,26 +226,27 @@ pub fn outlook(categories: [Category], target: Percent) -> Outlook {
   place = find_final(categories) else return :no_final
   exam = categories[place.category].work[place.work]
   if exam.mark is not none { return :already_marked }
-  if grade_at(categories, :zero) >= target { return :secured }
+  if grade_at(categories, :zero, rounding) >= target { return :secured }
 
-  best_grade = grade_at(categories, :full_marks)
+  best_grade = grade_at(categories, :full_marks, rounding)
   if best_grade < target { return :out_of_reach(OutOfReach { best_grade }) }
 
-  least = least_mark(categories, place, target)
+  least = least_mark(categories, place, target, rounding)
   if has_open_work(categories, place) {
     return :estimate(Estimate { points: least, points_possible: exam.possible })
   }
 
   // The worst ending and the best now differ only in the final, so the least mark is between them.
-  proof final_decides(categories, place, open_work.finish(categories, :zero), 0)
+  proof final_decides(categories, place, open_work.finish(categories, :zero), 0, rounding)
   proof final_decides(
     categories,
     place,
     open_work.finish(categories, :full_marks),
     exam.possible.units,
+    rounding,
   )
 
-  prove grade_with(categories, place, exam.possible.units) >= best_grade
+  prove grade_with(categories, place, exam.possible.units, rounding) >= best_grade
   prove least is not none  // So the panic can't be reached.
   points = least else panic("with no open work, full marks on the final give the best grade")
   :needed(Needed { points, points_possible: exam.possible })
@@ -223,40 +255,50 @@ pub fn outlook(categories: [Category], target: Percent) -> Outlook {
 // ## What a student can rely on, however the term ends
 
 // An ending has no grade only if nothing in it counts, as when all of the work is excused.
-pub proof fn verdict_stays_true(categories: [Category], target: Percent, ending: [Category]) {
+pub proof fn verdict_stays_true(
+  categories: [Category],
+  target: Percent,
+  ending: [Category],
+  rounding: Rounding,
+) {
   require may_end_as(categories, ending)
 
-  spec told = outlook(categories, target)
-  claim if running_grade(ending) is some(grade) and told is :secured { grade >= target }
-  claim if running_grade(ending) is some(grade) and told is :out_of_reach(short) {
+  spec told = outlook(categories, target, rounding)
+  claim if running_grade(ending, rounding) is some(grade) and told is :secured { grade >= target }
+  claim if running_grade(ending, rounding) is some(grade) and told is :out_of_reach(short) {
     grade <= short.best_grade < target
   }
 
-  open_work.grade_is_between(categories, ending)
+  open_work.grade_is_between(categories, ending, rounding)
 }
 
 // A late final is judged by what it earns after its penalty.
-pub proof fn needed_mark_decides(categories: [Category], target: Percent, ending: [Category]) {
+pub proof fn needed_mark_decides(
+  categories: [Category],
+  target: Percent,
+  ending: [Category],
+  rounding: Rounding,
+) {
   require may_end_as(categories, ending)
 
-  claim if outlook(categories, target) is :needed(needed)
+  claim if outlook(categories, target, rounding) is :needed(needed)
       and find_final(categories) is some(place) {
     exam = ending[place.category].work[place.work]
     earned = earned_in(exam, ending[place.category].late_penalty_per_day)
     if counts(exam) {
-      if running_grade(ending) returns ended {
+      if running_grade(ending, rounding) returns ended {
         ended is some(grade) and (grade >= target) == (earned >= needed.points.units)
       }
     }
   }
 
-  :needed(needed) = outlook(categories, target) else return
+  :needed(needed) = outlook(categories, target, rounding) else return
   place = find_final(categories) else return
   if counts(ending[place.category].work[place.work]) {
     // That mark or more reaches the target.
-    final_decides(categories, place, ending, needed.points.units)
+    final_decides(categories, place, ending, needed.points.units, rounding)
 
     // A hundredth less, or anything lower, falls short.
-    final_decides(categories, place, ending, needed.points.units - 1)
+    final_decides(categories, place, ending, needed.points.units - 1, rounding)
   }
 }

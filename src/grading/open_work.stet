@@ -2,7 +2,7 @@
 import ./category { Category, Work }
 import ./fairness { is_no_worse }
 import ./marks { OnTime, Percent, Points }
-import ./weighting { running_grade, shares_of }
+import ./weighting { Rounding, running_grade, shares_of }
 
 // What all of the work that has no mark gets, in the worst ending or the best.
 pub type Extreme = zero | full_marks
@@ -81,8 +81,8 @@ pub fn finish(categories: [Category], extreme: Extreme) -> List<Category> {
 }
 
 // The caller has a final with no mark, so there's always some work that counts.
-pub fn grade_at(categories: [Category], extreme: Extreme) -> Percent {
-  running_grade(finish(categories, extreme)) else panic("the final counts")
+pub fn grade_at(categories: [Category], extreme: Extreme, rounding: Rounding) -> Percent {
+  running_grade(finish(categories, extreme), rounding) else panic("the final counts")
 }
 
 // ## Every ending lies between those two
@@ -99,15 +99,15 @@ proof fn category_is_between(now: Category, later: Category, worst: Category, be
   }
 }
 
-pub proof fn grade_is_between(now: [Category], ending: [Category]) {
+pub proof fn grade_is_between(now: [Category], ending: [Category], rounding: Rounding) {
   require may_end_as(now, ending)
 
-  claim if running_grade(ending) returns some(grade) {
-    if grade_at(now, :zero) returns lowest { grade >= lowest }
+  claim if running_grade(ending, rounding) returns some(grade) {
+    if grade_at(now, :zero, rounding) returns lowest { grade >= lowest }
   }
 
-  claim if running_grade(ending) returns some(grade) {
-    if grade_at(now, :full_marks) returns highest { grade <= highest }
+  claim if running_grade(ending, rounding) returns some(grade) {
+    if grade_at(now, :full_marks, rounding) returns highest { grade <= highest }
   }
 
   worst = finish(now, :zero)

@@ -4,7 +4,7 @@ import ./category { Category, Weight, Work, counts, earned_in, possible_in }
 import ./final_exam { Outlook }
 import ./marks { Hundredths, Mark, Percent, Points, PointsPossible }
 import ./scale { Letter, Scale, letter_for }
-import ./weighting { Share, is_percentage, running_grade, weighted_mean }
+import ./weighting { Rounding, Share, grade_of, is_percentage, running_grade }
 
 pub data Assignment {
   id: Int,
@@ -98,10 +98,11 @@ pub proof fn unreleased_scores_are_hidden(
   b: Marks,
   target: Percent,
   letters: Scale,
+  rounding: Rounding,
 ) {
   require agree_if_released(syllabus, a, b)
-  claim if report(syllabus, a, :released, target, letters) returns first {
-    if report(syllabus, b, :released, target, letters) returns second { first == second }
+  claim if report(syllabus, a, :released, target, letters, rounding) returns first {
+    if report(syllabus, b, :released, target, letters, rounding) returns second { first == second }
   }
 
   sheet_hides_unreleased_scores(syllabus, a, b)
@@ -179,12 +180,13 @@ spec fn shows_sheet(
   view: View,
   target: Percent,
   letters: Scale,
+  rounding: Rounding,
 ) -> Bool {
   shown.scores == view
     and shown.target == target
-    and shown.grade == running_grade(filled)
+    and shown.grade == running_grade(filled, rounding)
     and shown.letter == letter_for(letters, shown.grade)
-    and shown.final_exam == final_exam.outlook(filled, target)
+    and shown.final_exam == final_exam.outlook(filled, target, rounding)
     and shown.categories.size == syllabus.size
     and filled.size == syllabus.size
     and every at in 0..syllabus.size {
@@ -273,22 +275,23 @@ fn describe(
   view: View,
   target: Percent,
   letters: Scale,
+  rounding: Rounding,
 ) -> Report {
   proved require filled.size == syllabus.size
   proved require every at in 0..syllabus.size {
     filled[at].work.size == syllabus[at].assignments.size
   }
 
-  claim shows_sheet(result, syllabus, filled, view, target, letters)
+  claim shows_sheet(result, syllabus, filled, view, target, letters, rounding)
   claim every shown in result.categories { adds_up(shown) }
 
-  grade = running_grade(filled)
+  grade = running_grade(filled, rounding)
   Report {
     scores: view,
     grade,
     letter: letter_for(letters, grade),
     target,
-    final_exam: final_exam.outlook(filled, target),
+    final_exam: final_exam.outlook(filled, target, rounding),
     categories: List.filled_by(syllabus.size, at => subtotal(syllabus[at], filled[at])),
   }
 }
@@ -300,19 +303,28 @@ pub fn report(
   view: View,
   target: Percent,
   letters: Scale,
+  rounding: Rounding,
 ) -> Report fails nothing {
-  claim shows_sheet(result, syllabus, sheet(syllabus, entered, view), view, target, letters)
+  claim shows_sheet(
+    result,
+    syllabus,
+    sheet(syllabus, entered, view),
+    view,
+    target,
+    letters,
+    rounding,
+  )
 
   // The lines add up to each subtotal, and the subtotals give the grade.
   claim every shown in result.categories { adds_up(shown) }
   claim every shares: [Share] {
     if shares.size == result.categories.size
         and every at, share in shares { is_read_from(share, result.categories[at]) } {
-      result.grade == weighted_mean(shares)
+      result.grade == grade_of(shares, rounding)
     }
   }
 
-  describe(syllabus, sheet(syllabus, entered, view), view, target, letters)
+  describe(syllabus, sheet(syllabus, entered, view), view, target, letters, rounding)
 }
 
 // Closing leaves each final student like this. Then every assignment has a line, and each is in the
@@ -322,6 +334,7 @@ pub proof fn finished_work_all_counts(
   entered: Marks,
   target: Percent,
   letters: Scale,
+  rounding: Rounding,
 ) {
   require every policy in syllabus {
     every assignment in policy.assignments {
@@ -329,7 +342,7 @@ pub proof fn finished_work_all_counts(
     }
   }
 
-  claim if report(syllabus, entered, :released, target, letters) returns shown {
+  claim if report(syllabus, entered, :released, target, letters, rounding) returns shown {
     every at, policy in syllabus {
       every place, assignment in policy.assignments {
         line = shown.categories[at].work[place]

@@ -23,7 +23,14 @@ fn graded(points: Points) -> Mark { :graded(OnTime { points }) }
 
 test "a report shows each score, what it earned and whether it was dropped" {
   entered = Marks(Map.of_pairs([(1, Mark.missing), (2, :late(Late { points: 9, days_late: 2 }))]))
-  shown = report(one_category([task(1, true), task(2, true)]), entered, :released, 60, scale.usual)
+  shown = report(
+    one_category([task(1, true), task(2, true)]),
+    entered,
+    :released,
+    60,
+    scale.usual,
+    :hundredth,
+  )
   expect json.encode(shown)
     == concat([
       `{"scores":"released","grade":70.00,"letter":"C","target":60.00,`,
@@ -40,11 +47,11 @@ test "an unreleased score doesn't take the drop, or show that the final has been
   syllabus = one_category([task(1, true), task(2, true), task(3, false), task(4, false, true)])
   entered = Marks(Map.of_pairs([(1, graded(6)), (2, graded(8)), (3, graded(0)), (4, graded(7))]))
 
-  students = report(syllabus, entered, :released, 90, scale.usual)
+  students = report(syllabus, entered, :released, 90, scale.usual, :hundredth)
   expect students.grade?.text() == "80.00" and students.categories[0].work[0].is_dropped
   expect students.final_exam is :estimate(estimate) and estimate.points == 10
 
-  teachers = report(syllabus, entered, :all, 90, scale.usual)
+  teachers = report(syllabus, entered, :all, 90, scale.usual, :hundredth)
   expect teachers.grade?.text() == "70.00" and teachers.categories[0].work[2].is_dropped
   expect teachers.final_exam == :already_marked
 }

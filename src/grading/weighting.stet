@@ -5,6 +5,9 @@ import ./marks { Hundredths, Percent, whole }
 
 pub data Share { weight: Weight, tally: Tally }
 
+// A course's grades are rounded down to a hundredth of a percent, or to the nearest whole percent.
+pub type Rounding = hundredth | whole_percent
+
 // ## The rules, for claims
 
 // A category in which nothing counts yet is left out, and the others keep their proportions.
@@ -42,8 +45,8 @@ pub spec fn reaches(shares: [Share], hundredths: Int) -> Bool {
 
 // ## The arithmetic
 
-// The sum is kept as a fraction and rounded down once, so a grade is shown as 90 only if it has
-// really reached 90, and always if it has.
+// The sum is kept as a fraction and rounded down once, so the mean is 90 only if it has really
+// reached 90, and always if it has.
 pub fn weighted_mean(shares: [Share]) -> Percent? {
   claim (result is none) == shares.all(share => share.tally.possible == 0)
   claim if result is some(grade) {
@@ -67,6 +70,24 @@ pub fn weighted_mean(shares: [Share]) -> Percent? {
   Hundredths.units(division.quotient.to_int() else panic("a grade is at most 100%"))
 }
 
+// A half goes up. It's a whole number of hundredths, so rounding the mean down first can't take a
+// grade across one.
+pub fn grade_of(shares: [Share], rounding: Rounding) -> Percent? {
+  claim (result is none) == shares.all(share => share.tally.possible == 0)
+  claim if rounding is :hundredth { result == weighted_mean(shares) }
+  claim if rounding is :whole_percent and result is some(grade) {
+    grade.units % 100 == 0
+      and reaches(shares, grade.units - 50)
+      and not reaches(shares, grade.units + 50)
+  }
+
+  mean = try weighted_mean(shares)
+  match rounding {
+    :hundredth => mean
+    :whole_percent => Hundredths.units((mean.units + 50) / 100 * 100)
+  }
+}
+
 pub fn shares_of(categories: [Category]) -> List<Share> {
   claim result.size == categories.size
   claim every at in 0..categories.size {
@@ -78,7 +99,9 @@ pub fn shares_of(categories: [Category]) -> List<Share> {
 }
 
 // Returns none while none of the student's work counts.
-pub fn running_grade(categories: [Category]) -> Percent? { weighted_mean(shares_of(categories)) }
+pub fn running_grade(categories: [Category], rounding: Rounding) -> Percent? {
+  grade_of(shares_of(categories), rounding)
+}
 
 // Rounded down to a hundredth, or none if nothing counts.
 pub spec fn is_percentage(percent: Percent?, earned: Int, possible: Int) -> Bool {
