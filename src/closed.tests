@@ -14,6 +14,7 @@ type Write =
   | change_score
   | remove_score
   | change_letters
+  | change_rounding
   | change_weights
   | add_assignment
   | change_points
@@ -33,6 +34,7 @@ fn send(class: Class, write: Write) -> Reply {
     :change_score => ada.enter(class.h1, class.bea, graded(1))
     :remove_score => ada.client.delete("{class.h1}/scores/{class.bea.id}")
     :change_letters => tess.patch(course.path, `{"letters":[{"letter":"P","from":0}]}`)
+    :change_rounding => tess.patch(course.path, `{"rounds_grades":true}`)
     :change_weights => tess.put(
       "{course.path}/categories",
       small_class.scheme.replace("40", "50").replace("60", "50"),
@@ -131,7 +133,9 @@ test "whatever is written as the course closes, a final report is whole and does
   (write, closer) = (each(Write.all), each(0, 1))
   with_server(() => {
     class = open_class()
-    student = if write is :withdraw { class.ann } else { class.bea }
+
+    // Bea is the one who may be withdrawn, and her grade is already a whole percent.
+    student = if write is :withdraw | :change_rounding { class.ann } else { class.bea }
     replies = simulate(only: [], () => tasks.map_index(2, i => {
       if i != closer { return send(class, write) }
       closed = class.close(as_missing)

@@ -28,11 +28,11 @@ pub const scheme: Str = `
     {"id":3,"name":"Exams","weight":60}]}
   `
 
-pub fn open_class() -> Class {
+pub fn open_class(anns_name: Str = "Lee, Ann") -> Class {
   course = open_course()
   expect course.tess.client.put("{course.path}/categories", scheme).status() == 200
   (monday, friday) = (course.open_section("Monday"), course.open_section("Friday"))
-  (ann, bea) = (course.add_student("Lee, Ann", monday), course.add_student("Bea", monday))
+  (ann, bea) = (course.add_student(anns_name, monday), course.add_student("Bea", monday))
   (cal, dan) = (course.add_student("Cal", monday), course.add_student("Dan", monday))
   expect course.withdraw(dan).status() == 204
 
