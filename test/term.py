@@ -4,6 +4,7 @@
 The model uses exact fractions, tries every combination of drops, and tries every mark on the final.
 """
 import itertools
+import math
 import random
 from concurrent.futures import ThreadPoolExecutor
 from fractions import Fraction
@@ -18,6 +19,7 @@ CATEGORIES = [
     {"name": "Exams", "weight": 50, "drops_one": True, "late_penalty_per_day": 0},
 ]
 LETTERS = {"A": 90, "B": 80, "C": 70, "D": 60, "F": 0}
+rounds_grades = False
 
 
 def earned(mark, possible, category):
@@ -61,7 +63,8 @@ def model_grade(assignments, marks, open_counts_as=None):
     if not weights:
         return None
     best = max(sum(w * r for w, r in zip(weights, ratios)) for ratios in itertools.product(*options))
-    return round_down(100 * best / sum(weights))
+    exact = 100 * best / sum(weights)
+    return math.floor(exact + Fraction(1, 2)) if rounds_grades else round_down(exact)
 
 
 def model_letter(grade):
@@ -166,6 +169,12 @@ def random_marks():
     return {a["id"]: random_mark(a) for a in assignments if rng.random() < 0.8}
 
 
+def set_rounding(is_on):
+    global rounds_grades
+    rounds_grades = is_on
+    call(teacher, "PATCH", course, {"rounds_grades": is_on})
+
+
 def compare_with_model(targets=(30, 70)):
     """Checks every student's figures, and returns the kinds of outlook that came up."""
     outlooks = set()
@@ -222,6 +231,11 @@ with running():
     with_open_work = {"secured", "out_of_reach", "estimate", "already_marked"}
     assert compare_with_model() == with_open_work | {"needed"}
 
+    # The same scores, while the course rounds its grades. It's turned off again for what follows.
+    set_rounding(True)
+    assert compare_with_model() == with_open_work | {"needed"}
+    set_rounding(False)
+
     # A category with more to come is open to everyone. The last of these holds the final. It then takes
     # a very low target to be secured, or a very high one to be out of reach.
     for category in CATEGORIES:
@@ -262,7 +276,8 @@ with running():
     # Some students get more time, and then fewer of them do.
     enrolled = sorted(((s, section) for section in sections for s in section["students"]), key=lambda e: e[0]["id"])
     given_time = rng.sample([student["id"] for student, _ in enrolled], 30)
-    for incomplete in [given_time, given_time[:10]]:
+
+    def close_and_compare(incomplete):
         call(teacher, "PUT", f"{course}/closing", {"incomplete": incomplete, "unmarked": "missing"})
         entries = []
         for student, section in enrolled:
@@ -273,4 +288,13 @@ with running():
             entries.append(model_entry(student["id"], "Sam", section["name"], grade, model_letter(grade), standing))
         assert call(teacher, "GET", f"{course}/final-grades") == entries
         assert call(teacher, "GET", f"{course}/closing")["incomplete"] == sorted(incomplete)
+
+    close_and_compare(given_time)
+    close_and_compare(given_time[:10])
+    compare_with_model()
+
+    # The teacher reopens the course to round its grades. Two of the letters begin between whole percents.
+    call(teacher, "DELETE", f"{course}/closing")
+    set_rounding(True)
+    close_and_compare(given_time[:10])
     compare_with_model()
