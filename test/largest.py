@@ -6,14 +6,7 @@ from concurrent.futures import ThreadPoolExecutor
 
 from figures import check_comparison, model_entry
 from large_course import open_large_course
-from service import add_person, all_items, call, running
-
-
-def timed(token, method, path, body=None):
-    began = time.monotonic()
-    reply = call(token, method, path, body)
-    print(f"{time.monotonic() - began:6.2f} s  {method} {path}", flush=True)
-    return reply
+from service import add_person, all_items, call, running, timed
 
 
 def is_over_quota(token, method, path, body):

@@ -27,6 +27,13 @@ def call(token, method, path, body=None, timeout=60):
         return json.loads(reply.read() or "null", parse_float=Fraction)
 
 
+def timed(token, method, path, body=None):
+    began = time.monotonic()
+    reply = call(token, method, path, body)
+    print(f"{time.monotonic() - began:6.2f} s  {method} {path}", flush=True)
+    return reply
+
+
 def all_items(token, path):
     """Returns the items on every page of a list. `path` has to have a query string."""
     page = call(token, "GET", path)
