@@ -353,3 +353,24 @@ pub proof fn finished_work_all_counts(
     }
   }
 }
+
+// Rounding changes no score, penalty, drop or subtotal. It moves a grade by half a percent at most,
+// and never takes it below a whole percent that it had reached.
+pub proof fn rounding_only_moves_the_grade(
+  syllabus: [Policy],
+  entered: Marks,
+  view: View,
+  target: Percent,
+  letters: Scale,
+) {
+  claim if report(syllabus, entered, view, target, letters, :hundredth) returns plain {
+    if report(syllabus, entered, view, target, letters, :whole_percent) returns rounded {
+      rounded.categories == plain.categories and match (plain.grade, rounded.grade) {
+        (some(before), some(after)) => before.units - 50 < after.units <= before.units + 50
+          and after.units / 100 >= before.units / 100
+        (none, none) => true
+        else => false
+      }
+    }
+  }
+}
