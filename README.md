@@ -47,7 +47,7 @@ api "$sam" GET '/courses/1/grades/3?target=85'  # The grade is 80.00, and 88.34 
 | `GET /accounts` | any teacher | |
 | `GET /me`, `/departments`, `/courses` | anyone signed in | |
 | `POST /departments`, `PATCH /departments/:id` | admin | `name`, `head_id`? |
-| `POST /courses` | any teacher | `department_id`, `title`, `target_grade`?, `letters`?, `categories` |
+| `POST /courses` | any teacher | `department_id`, `title`, `target_grade`?, `rounds_grades`?, `letters`?, `categories` |
 | `GET /healthz` | anyone | |
 
 These are under `/courses/:course`, and are 404 to anyone who has no part in that course:
@@ -55,7 +55,7 @@ These are under `/courses/:course`, and are 404 to anyone who has no part in tha
 | Route | Who | Body |
 |-|-|-|
 | `GET` the course, `/categories`, `/sections`, `/assignments` | anyone in it | |
-| `PATCH` the course | teacher | `title`, `target_grade`, `letters` |
+| `PATCH` the course | teacher | `title`, `target_grade`, `rounds_grades`, `letters` |
 | `PUT /categories` | teacher | `categories`, each with `id`?, `name`, `weight`, `drops_one`?, `more_to_come`?, `late_penalty_per_day`? |
 | `POST /sections`, `DELETE /sections/:id` | teacher | `name` |
 | `PUT`, `DELETE /sections/:id/assistants/:account` | teacher | |
@@ -100,7 +100,7 @@ A grade's `final_exam.status` is the first of these that fits. Drops apply as us
 |-|-|-|
 | `no_final`, `already_marked` | There's no final, or it has a score among those used. | |
 | `secured` | Zero on the final and on all open work reaches the target. An open category counts as 0%. | |
-| `out_of_reach` | Full marks on them fall short. An open category counts as 100%. | `best_grade`, rounded down |
+| `out_of_reach` | Full marks on them fall short. An open category counts as 100%. | `best_grade`, rounded as a grade is |
 | `needed` | No work is open. | `points`, `points_possible` |
 | `estimate` | Some work is open. | `points`, `points_possible` |
 
@@ -120,15 +120,34 @@ It's false when it's left out, so send it again with each `PUT /categories`.
 
 Assignments can be added to any category, but the service can't know of those that will be added to one
 that already has some and doesn't have `more_to_come`. Nor can it know of scores that will be changed.
-Either can make any of these answers false, as can a change to the weights, the drops, the penalties or
-the points possible.
+Either can make any of these answers false, as can a change to the weights, the drops, the penalties,
+the points possible or `rounds_grades`.
+
+## Rounding grades
+
+A grade is rounded down to a hundredth of a percent, so 89.5 is a B. **Teachers: turn `rounds_grades` on
+to round to the nearest whole percent instead.** A half goes up, so 89.5 is 90.00 and an A, while 89.499
+is 89.00. Give it when you create the course, or at any time while the course is open:
+
+```sh
+api "$tess" PATCH /courses/1 '{"rounds_grades":true}'
+api "$sam" GET '/courses/1/grades/3?target=85'  # 87.50 points are now needed, since 84.5 will do.
+```
+
+- The rounded grade is the one in reports, the list of grades, distributions and the registrar's list.
+  A distribution's mean and median are still rounded down to a hundredth.
+- It's also the one that has to reach a letter or a target, so the advice about the final allows for it.
+- Letters and targets aren't rounded, so it's best to keep them to whole percents. A letter from 89.25
+  takes a 90, and a student who had it with 89.4 would lose it.
+- Scores, late penalties, drops and each category's subtotal and `percent` stay as they are.
+- Turning it off brings back the grades as they were. To change it in a closed course, reopen it first.
 
 ## Ending a term
 
 These steps are the teacher's. The commands go on from the example at the top.
 
 **1. Check the letters.** They're A 90, B 80, C 70, D 60 and F 0 unless you give others: 1 to 20 distinct
-letters of 1 to 8 characters, whose `from` falls strictly and ends at 0.
+letters of 1 to 8 characters, whose `from` falls strictly and ends at 0. Check `rounds_grades` too.
 
 ```sh
 api "$tess" PATCH /courses/1 '{"letters":[{"letter":"Pass","from":60},{"letter":"Fail","from":0}]}'
@@ -193,7 +212,8 @@ as ordinary scores.
 
 These hold for every input on which the code returns an answer. They start from the rows that the SQL
 has loaded, and stop before a reply is written as JSON or CSV. They say nothing of timing or of a
-panic.
+panic. Each holds with or without `rounds_grades`. That every route passes on the course's own setting
+is only tested.
 
 **The arithmetic**
 
@@ -205,7 +225,10 @@ panic.
   dropped would help the category's percentage more, and a tie drops the earliest. No other choice
   of drops gives a higher grade, and nor does dropping nothing.
 - The running grade is the exact weighted mean of the categories that have work that counts, rounded
-  down to a hundredth. A higher score never lowers it.
+  down to a hundredth, or in a course that rounds, to the nearest whole percent with a half going up.
+  A higher score never lowers it.
+- Rounding changes none of a report's lines or subtotals. It moves the grade by half a percent at most,
+  and never below a whole percent that it had reached.
 - A letter is the first whose `from` the grade reaches, and it's null just when the grade is. The
   target that's found for a letter is its `from`, and a grade of exactly that gets that letter.
 - `final_exam` is the first status in the table above that fits, with the figures that it describes.
@@ -223,7 +246,7 @@ panic.
 - A report's `grade`, `letter`, `final_exam` and subtotals, and each line's `score`, `earned` and
   `is_dropped`, are what that arithmetic gives. A `percent` is its subtotal's, rounded down.
 - A report's lines add up to its subtotals, without the dropped, excused and unmarked ones. Its grade
-  is the weighted mean of those subtotals.
+  is the weighted mean of those subtotals, rounded as above.
 - If every assignment is released and has a score, a report leaves out only those that are excused or
   dropped. That closing leaves each final student like that is only tested.
 - An entry in the list of grades has the same `grade`, `letter`, `target` and `final_exam` as a report
@@ -264,6 +287,8 @@ head in one of its courses.
   itself. Of today's writes, it sends the four whose answers depend on scores.
 - Loading the right rows for the arithmetic, and writing its answers as JSON or CSV. test/term.py
   compares the built program's reports, lists and distributions with an independent model's.
+- Turning `rounds_grades` on and off, and that each route then follows it, in src/rounding.tests,
+  test/term.py and, for the largest course, test/largest_rounded.py.
 - Which students are in a distribution, and in which section, and that the median of an even number
   of grades is halfway between the middle two.
 - Writes at the same time, retries and restarts.
