@@ -210,36 +210,43 @@ as ordinary scores.
 
 ## What's proved
 
-These hold for every input on which the code returns an answer. They start from the rows that the SQL
-has loaded, and stop before a reply is written as JSON or CSV. They say nothing of timing or of a
-panic. Each holds with or without `rounds_grades`. That every route passes on the course's own setting
-is only tested.
+These rules are proved of the code that works out grades, with or without `rounds_grades`. They cover
+every answer that it gives, but don't promise that a request gets an answer, or gets one quickly.
+
+It's only tested that each route gives that code the right facts: the student's scores, which
+assignments are released, the course's weights, penalties, letters and rounding, and the target and
+`?scores=` that were asked for. Writing the answer as JSON or CSV is only tested too.
 
 **The arithmetic**
 
-- A late score loses the category's daily percentage of the points possible, rounded down. It's
-  never below zero, or above what the work would have earned on time.
+- For each day late, a score loses the category's percentage of the points possible. The whole penalty
+  is rounded down. The score is never below zero, or above what the work would have earned on time.
 - Excused and unmarked work is in neither the points earned nor the points possible. Missing work
   is a zero.
-- At most one score is dropped from a category, and only where that's allowed. No other that may be
-  dropped would help the category's percentage more, and a tie drops the earliest. No other choice
-  of drops gives a higher grade, and nor does dropping nothing.
-- The running grade is the exact weighted mean of the categories that have work that counts, rounded
-  down to a hundredth, or in a course that rounds, to the nearest whole percent with a half going up.
-  A higher score never lowers it.
+- At most one score is dropped from a category, and only if it has `drops_one`. It's never the final,
+  or the only score that counts. Of the rest, it's the one whose removal helps most, or the earliest in
+  a tie. No other choice of those drops gives a higher grade, and nor does dropping nothing.
+- The running grade is the exact weighted mean of the categories that have work that counts. It's
+  rounded down to a hundredth, or with `rounds_grades` to the nearest whole percent, with a half going
+  up. A higher score never lowers it.
 - Rounding changes none of a report's lines or subtotals. It moves the grade by half a percent at most,
   and never below a whole percent that it had reached.
-- A letter is the first whose `from` the grade reaches, and it's null just when the grade is. The
-  target that's found for a letter is its `from`, and a grade of exactly that gets that letter.
-- `final_exam` is the first status in the table above that fits, with the figures that it describes.
-- A target that's `secured` is reached however the term ends, and one that's `out_of_reach` isn't:
-  no ending beats `best_grade`. In an ending, the final and each piece of open work may get any mark,
-  be late, missing or excused, or stay unmarked, and a category that's empty or has `more_to_come`
-  may get any assignments, with any marks. An ending in which no work counts at all has no grade, and
-  isn't covered.
-- A student who's told a mark is `needed` reaches the target just when their final earns that mark or
-  more, after any late penalty. That doesn't cover a final that's excused or never marked.
-  Nobody is told `needed` while a category has `more_to_come`.
+- A grade's letter is the first whose `from` it reaches, and is null only when there's no grade. A
+  student who aims for a letter has its `from` as their target, and a grade of exactly that earns it.
+
+**The advice about the final**
+
+- `final_exam` has the status and figures that "What a student is told about the final" describes.
+- A `secured` target is always reached. One that's `out_of_reach` never is, and the grade can't end
+  above `best_grade`. That's so whether the final and the open work get any mark, are late, missing or
+  excused, or stay unmarked, and whatever is added to a category that's empty or has `more_to_come`.
+  The exception is a student who ends with no work that counts, and so has no grade.
+- A student who's told that a mark is `needed` reaches the target if their final earns at least that,
+  after any late penalty, and not if it earns less. That doesn't cover a final that's excused or never
+  marked. Nobody is told `needed` while a category has `more_to_come`.
+
+Those promises assume that nothing else changes. They don't cover a score or a setting that's changed
+later, or an assignment that's added to any other category.
 
 **What's shown**
 
@@ -260,10 +267,9 @@ is only tested.
 
 - Without `?scores=all`, a report, a page of grades and the grades that go into a distribution are
   each the same whatever the unreleased scores are.
-- All of those read scores through one function, `sheet`. No route, including one that's added later,
-  has it use unreleased scores until a check has passed that refuses all but the teacher and
-  assistants. Finding out who those are is only tested, as is a route that reads scores by its own
-  SQL, like the list of an assignment's scores.
+- No route works out a grade from unreleased scores without first checking that the caller is the
+  teacher or an assistant. Finding out who those people are is only tested. So is any route that reads
+  scores without the function `sheet`, as the list of an assignment's scores does.
 
 ## What's checked as it runs
 
