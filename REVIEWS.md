@@ -75,3 +75,68 @@ These four also behave as described, and earlier tickets have settled them:
 - Deleting an assignment erases a withdrawn student's score. One came back to 50.00 in place of 66.00.
 - `secured` is taken back when an assignment is added to a category that doesn't have `more_to_come`.
 - The registrar's list has the name `=1+1` as it is.
+
+## 2027-01-07, second review, at e3f9eb9
+
+One bug: the stall in bug 1 above isn't limited to `{"unmarked":"missing"}`, and it can keep the
+registrar's list from a teacher. I found no wrong grade, lost score or leak. The code hasn't changed since
+the first review, so its two bugs are still open.
+
+I ran the built program on Postgres 15 and 4 cores, and tried what the first review didn't:
+
+- The times of enrolling, scoring, lists, reports, distributions and the end of a term, for a new course in
+  a database that's already in use. Only the three requests below took over 5 s.
+- Two copies of the server on one database: 300 closings, each racing five other writes, up to 16 callers
+  at a quota or with one `Idempotency-Key`, and rights and tokens that were ended through the other copy.
+- Reading, changing points possible and closing with `{}` in a course of 5,000, while scores were entered.
+- `kill -9` in the middle of a closing, which recorded nothing, and closed when it was sent again.
+- Cutting the database's connections during 3,000 writes. Every score that got 204 was kept. So were 17 of
+  the 110 that got 503.
+- Upgrading a database from the build before rounding. All 136 answers that I compared were the same.
+- Repeated, misspelled and null fields, NULs, and numbers with exponents.
+
+### Bug 3. A large course's registrar's list and `GET /closing` time out, though it has every score
+
+Try this as well as bug 1 after a fix, since nothing is recorded as missing here, and two of the requests
+only read.
+
+**Input**
+
+1. On a new database, put in 90 courses, each with 600 students, 40 assignments and every score. Run
+   `vacuum analyze`. I did this step by SQL.
+2. Add course 91, with 5,000 students, 40 released assignments and every score. Don't run `analyze`.
+3. As its teacher, send `GET /courses/91/closing`, then `PUT /courses/91/closing` with `{}`, and then
+   `GET /courses/91/final-grades`.
+
+**Right answer:** 200, 204 and the list, each in a few seconds at most. README.md gives about a second for
+closing, and 2 to 5 s for the list, in a course with seven times as many scores.
+
+**What it did:** `GET /closing` got 504 `the request took too long`, and closing took 228 s. The list got
+504 after 60 s, both times that I asked, so the teacher had a closed course and nothing to send. After I ran
+`analyze` by hand, the list took 0.43 s.
+
+I filled that course by SQL. These smaller ones were filled through the API, and had 40 assignments too:
+
+| Students | Students in each of the 90 others | `GET /closing` | `PUT /closing` | `GET /final-grades` |
+|-|-|-|-|-|
+| 1,000 | 200 | 13 s | 17 s | 5 s |
+| 2,000 | 300 | 504 after 30 s | 64 s | 17 s |
+| 4,000, after 150 s of rest | 600 | 504 after 30 s | 139 s | 59 s |
+| The same 4,000, after `analyze` | 600 | 0.06 s | 0.06 s | 0.35 s |
+
+It holds up other people too. While 20 requests for that `GET /closing` were running, a student in another
+course waited 28 s for a report that otherwise took 0.01 s.
+
+### For the owner to decide
+
+The first review's three questions are still open. These aren't bugs either, but each could hurt someone.
+
+- **Should README.md say to stop every older copy of the server before upgrading?** One that's already
+  running keeps serving after a newer one has upgraded the database, and ignores `rounds_grades`. For one
+  closed course, the old copy's list for the registrar had `89.50,B,final`, and the new one's
+  `90.00,A,final`.
+- **Should changing the points possible warn that there are scores?** NOTES.md says that they aren't scaled,
+  but README.md doesn't. Changing a released assignment from 10 points to 100 took a student from 90.00 (A)
+  to 9.00 (F) at once.
+- **Should a course be able to change its teacher?** If the teacher leaves, nobody else can close it or get
+  the registrar's list. The admin gets 404, and would have to issue that teacher's token and act as them.
