@@ -1,0 +1,88 @@
+"""A database with many courses. Each has one section, one category and released assignments of 10 points,
+of which the last is the final. Every score is 8."""
+import os
+import subprocess
+import time
+from dataclasses import dataclass
+
+from service import ADMIN, add_person, call
+
+
+def sql(*statements):
+    """Runs each in a transaction of its own, and returns the words that they print."""
+    commands = [part for statement in statements for part in ("-c", statement)]
+    psql = ["psql", os.environ["DATABASE_URL"], "-Atq", "-v", "ON_ERROR_STOP=1"]
+    return subprocess.check_output([*psql, *commands], text=True).split()
+
+
+FILL = """
+insert into section (course_id, name) values ({course}, 'Monday');
+with added as (insert into account (name, role) select 'Sam', 'member' from generate_series(1, {students}) returning id)
+  insert into enrollment select {course}, id, currval('section_id_seq') from added;
+insert into assignment (course_id, category_id, title, points_possible, is_final, is_released)
+  select course_id, id, n, 10, n = {assignments}, true from category, generate_series(1, {assignments}) n
+  where course_id = {course} order by n;
+insert into score (course_id, assignment_id, points_possible, student_id, status, points)
+  select {course}, a, 10, s, 'graded', 8
+  from generate_series(currval('assignment_id_seq') - {assignments} + 1, currval('assignment_id_seq') - {unscored}) a,
+    generate_series(currval('account_id_seq') - {students} + 1, currval('account_id_seq')) s
+  order by a, s;
+select currval('section_id_seq'), currval('account_id_seq'), currval('assignment_id_seq')
+"""
+
+
+@dataclass
+class Course:
+    path: str
+    teacher: str
+    head: str
+    section: int
+    students: range
+    assignments: range
+
+
+def add_course(students, assignments, unscored=0):
+    """Nobody has a score on the last `unscored` assignments."""
+    (teacher_id, teacher), (head_id, head) = add_person("Tess", "teacher"), add_person("Hana")
+    department = call(ADMIN, "POST", "/departments", {"name": f"Department {teacher_id}", "head_id": head_id})
+    new = {"department_id": department["id"], "title": "Algebra", "categories": [{"name": "All", "weight": 100}]}
+    course = call(teacher, "POST", "/courses", new)["id"]
+    [ids] = sql(FILL.format(course=course, students=students, assignments=assignments, unscored=unscored))
+    section, student, assignment = map(int, ids.split("|"))
+    return Course(
+        f"/courses/{course}", teacher, head, section,
+        range(student - students + 1, student + 1), range(assignment - assignments + 1, assignment + 1),
+    )
+
+
+def stop_upkeep():
+    """Postgres then learns nothing more of what the tables hold, until it's told to `analyze`."""
+    tables = sql("select tablename from pg_tables where schemaname = current_schema()")
+    sql(*(f"alter table {table} set (autovacuum_enabled = false)" for table in tables))
+
+
+def put_in_use(students, assignments):
+    """Adds 90 courses, and returns the last. Postgres's statistics know of no course that's added later."""
+    stop_upkeep()
+    courses = [add_course(students, assignments) for _ in range(90)]
+    sql("set client_min_messages = error", "vacuum analyze")
+    return courses[-1]
+
+
+def token_of(account):
+    return call(ADMIN, "POST", f"/accounts/{account}/token")["token"]
+
+
+def promptly(token, method, path, body=None):
+    """Like `call`, but the answer has to come within 10 s."""
+    began = time.monotonic()
+    try:
+        return call(token, method, path, body, timeout=10)
+    finally:
+        print(f"{time.monotonic() - began:6.2f} s  {method} {path}", flush=True)
+
+
+def final_grades(course, send=promptly):
+    """Returns the end of each row in the registrar's list, as in "80.00,B,final"."""
+    rows = send(course.teacher, "GET", f"{course.path}/final-grades")
+    return [f"{row['grade']},{row['letter']},{row['standing']}" for row in rows]
