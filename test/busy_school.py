@@ -3,8 +3,10 @@ of which the last is the final. Every score is 8."""
 import os
 import subprocess
 import time
+import urllib.error
 from dataclasses import dataclass
 
+from large_course import read_paths
 from service import ADMIN, add_person, call
 
 
@@ -33,12 +35,16 @@ select currval('section_id_seq'), currval('account_id_seq'), currval('assignment
 
 @dataclass
 class Course:
-    path: str
+    id: int
     teacher: str
     head: str
     section: int
     students: range
     assignments: range
+
+    @property
+    def path(self):
+        return f"/courses/{self.id}"
 
 
 def add_course(students, assignments, unscored=0):
@@ -50,7 +56,7 @@ def add_course(students, assignments, unscored=0):
     [ids] = sql(FILL.format(course=course, students=students, assignments=assignments, unscored=unscored))
     section, student, assignment = map(int, ids.split("|"))
     return Course(
-        f"/courses/{course}", teacher, head, section,
+        course, teacher, head, section,
         range(student - students + 1, student + 1), range(assignment - assignments + 1, assignment + 1),
     )
 
@@ -86,3 +92,31 @@ def final_grades(course, send=promptly):
     """Returns the end of each row in the registrar's list, as in "80.00,B,final"."""
     rows = send(course.teacher, "GET", f"{course.path}/final-grades")
     return [f"{row['grade']},{row['letter']},{row['standing']}" for row in rows]
+
+
+def end_term_promptly(course):
+    """Sends each write that reaches scores or students, and then every GET as each kind of caller."""
+    def teacher(method, route, body=None):
+        return promptly(course.teacher, method, f"{course.path}/{route}", body)
+
+    first, student, more_time = course.assignments[0], course.students[-1], list(course.students[::2])
+    assistant_id, assistant = add_person("Ada")
+    teacher("PUT", f"sections/{course.section}/assistants/{assistant_id}")
+    teacher("DELETE", f"students/{student}")
+    teacher("PUT", f"students/{student}", {"section_id": course.section})
+    teacher("PATCH", f"assignments/{first}", {"points_possible": 20})
+    teacher("DELETE", f"assignments/{course.assignments[-1]}")
+    for body in [{"incomplete": more_time, "unmarked": "missing"}, {"unmarked": "missing"}]:
+        for token in [course.teacher, assistant]:
+            score = f"{course.path}/assignments/{first}/scores/{more_time[-1]}"
+            promptly(token, "PUT", score, {"status": "excused"})
+            promptly(token, "DELETE", score)
+        teacher("PUT", "closing", body)
+
+    for token in [course.teacher, assistant, course.head, token_of(student)]:
+        for path in read_paths(course.id, first, student):
+            try:
+                promptly(token, "GET", path)
+            except urllib.error.HTTPError as refusal:
+                assert refusal.code == 403 and token != course.teacher, path
+    teacher("DELETE", "closing")

@@ -37,13 +37,18 @@ def open_large_course(students, weights=(2,) * 50):
     return opened
 
 
-def all_reads(teacher):
-    """Yields a path in that course for each GET route in the source, including any that's added later.
-    The registrar's list comes last, and the course is closed for it."""
+def read_paths(course, assignment, student):
+    """Returns a path for each GET route in the source, including any that's added later."""
     source = "".join(file.read_text() for file in (Path(__file__).parent.parent / "src").rglob("*.stet"))
-    ids = {":course": "1", ":assignment": "1", ":student": "4"}
-    paths = [re.sub(r":\w+", lambda name: ids[name[0]], route) for route in re.findall(r'"GET (/\S*)"', source)]
-    assert "/courses/1/distribution" in paths
+    ids = {":course": course, ":assignment": assignment, ":student": student}
+    paths = [re.sub(r":\w+", lambda name: str(ids[name[0]]), route) for route in re.findall(r'"GET (/\S*)"', source)]
+    assert f"/courses/{course}/distribution" in paths
+    return paths
+
+
+def all_reads(teacher):
+    """Yields those paths in that course. The registrar's list comes last, and the course is closed for it."""
+    paths = read_paths(course=1, assignment=1, student=4)
     paths.remove("/courses/1/final-grades")
     yield from (f"{path}?target=62" for path in paths)
     call(teacher, "PUT", "/courses/1/closing", {"unmarked": "missing"})
