@@ -1,5 +1,9 @@
 // Who is calling, and which rows they may reach. A statement takes each table from one of these
 // functions, so a handler can't forget the rule.
+//
+// Postgres takes a course that's newer than its statistics for a tiny one, and may then join its
+// rows by trying every pair. So where both sides can be large, a rule says `(x in (…)) is true`.
+// That's never made into a join: the subquery is read once, into a hash table.
 
 import error
 import json { Json }
@@ -312,7 +316,7 @@ pub fn Participant.enrollments(self) -> sql.Rows<Enrollments> {
   if @parts.studies { return all.where("student_id = {@account_id}") }
   if @parts.teaches { return all }
   if not @parts.assists { fail error.forbidden() }
-  all.where("section_id in (select assistant.section_id from {posts_of(@account_id)})")
+  all.where("(section_id in (select assistant.section_id from {posts_of(@account_id)})) is true")
 }
 
 pub fn Participant.students(self) -> sql.Rows<Accounts> {
@@ -349,14 +353,12 @@ fn Participant.is_grader(self) -> Bool { @parts.teaches or @parts.assists }
 
 pub fn Grader.course_id(self) -> Int { @participant.course_id }
 
-fn Participant.their_students_scores(self) -> sql.Writable<Scores, sql.Everyone> {
-  Scores.rows().restrict_to("""
-    course_id = {@course_id} and student_id in (select enrollment.student_id from {@enrollments()})
-    """)
+fn Participant.of_their_students(self) -> sql.Where<Scores> {
+  "student_id in (select enrollment.student_id from {@enrollments()})"
 }
 
 fn Participant.changeable_scores(self) -> sql.Writable<Scores, sql.Everyone> {
-  rows = @their_students_scores()
+  rows = Scores.rows().restrict_to("course_id = {@course_id} and {@of_their_students()}")
   if not @is_closed { return rows }
   rows.restrict_to(
     "student_id in (select enrollment.student_id from {@enrollments()} where enrollment.is_incomplete)"
@@ -373,14 +375,15 @@ pub fn Teacher.scores(self) -> sql.Writable<Scores, sql.Everyone> {
 
 // A student can't reach an unreleased score, so no route can show them one or compute from it.
 pub fn Participant.scores(self) -> sql.Rows<Scores> {
-  rows = @their_students_scores().read_only()
+  rows =
+    Scores.rows().where("course_id = {@course_id} and ({@of_their_students()}) is true").read_only()
   if @is_grader() { return rows }
   @only_released(rows)
 }
 
 fn Participant.only_released(self, take rows: sql.Rows<Scores>) -> sql.Rows<Scores> {
   rows.where(
-    "assignment_id in (select assignment.id from {@assignments()} where assignment.is_released)"
+    "(assignment_id in (select assignment.id from {@assignments()} where assignment.is_released)) is true"
   )
 }
 

@@ -4,6 +4,7 @@ import json { Json }
 import sql { Row }
 import server/db { Tx }
 import server/http
+import server/row
 import server/verbs { Verbs }
 import ./access { Participant, Teacher }
 import ./students { Standing }
@@ -21,7 +22,7 @@ pub fn add_routes(edit router: http.Router<Text>) {
 
 // ## What stands in the way
 
-data Unmarked is Json, Row { assignment_id: Int, students: Int }
+data Unmarked is Json { assignment_id: Int, students: Int }
 
 data Closing is Json {
   is_closed: Bool,
@@ -57,18 +58,21 @@ fn unreleased(caller: Participant, edit tx: Tx) -> List<Int> {
   tx.all<Int>("select id from {caller.assignments()} where not is_released order by id")
 }
 
+data Marked is Row { assignment_id: Int, students: Int }
+
+// The counts are matched up here, since a join might count the scores again for each assignment.
 fn unmarked(caller: Participant, edit tx: Tx, but_for: [Int] = []) -> List<Unmarked> {
   due = caller.enrollments().where("student_id <> all({but_for})")
-  entered = caller.scores().where("student_id in (select enrollment.student_id from {due})")
-  tx.all<Unmarked>("""
-    select assignment.id as assignment_id, enrolled.students - coalesce(marked.students, 0) as students
-    from {caller.assignments()}
-      cross join (select count(*) as students from {due}) enrolled
-      left join (select score.assignment_id, count(*) as students from {entered}
-        group by score.assignment_id) marked on marked.assignment_id = assignment.id
-    where enrolled.students > coalesce(marked.students, 0)
-    order by assignment.id
+  enrolled = row.required(tx.one<Int>("select count(*) from {due}"))
+  counts = tx.all<Marked>("""
+    select assignment_id, count(*) as students from {caller.scores()}
+    where (student_id in (select enrollment.student_id from {due})) is true group by assignment_id
     """)
+
+  marked = Map.of(counts, each => (each.assignment_id, each.students))
+  tx.all<Int>("select id from {caller.assignments()} order by id")
+    .map(id => Unmarked { assignment_id: id, students: enrolled - (marked.get(id) else 0) })
+    .filter(each => each.students > 0)
 }
 
 // ## Closing and reopening
@@ -114,17 +118,21 @@ fn check_incomplete(caller: Participant, edit tx: Tx, ids: [Int]) {
 }
 
 // If one of these scores is entered meanwhile, `on conflict` has the transaction run again, where
-// it would otherwise fail as a duplicate.
+// it would otherwise fail as a duplicate. `except` reads the scores once, where `not exists` might
+// read them for each gap.
 fn record_missing(teacher: Teacher, edit tx: Tx, assignment_ids: [Int], but_for: [Int]) {
   caller = teacher.participant
   tx.execute("""
     insert into {teacher.scores()} (course_id, assignment_id, points_possible, student_id, status)
-    select assignment.course_id, assignment.id, assignment.points_possible, enrollment.student_id,
-      'missing'
-    from {caller.assignments()} cross join {caller.enrollments()}
-    where assignment.id = any({assignment_ids}) and enrollment.student_id <> all({but_for})
-      and not exists (select 1 from {caller.scores()}
-        where score.assignment_id = assignment.id and score.student_id = enrollment.student_id)
+    select {teacher.course_id()}, gap.id, gap.points_possible, gap.student_id, 'missing'
+    from (
+      select assignment.id, assignment.points_possible, enrollment.student_id
+      from {caller.assignments()} cross join {caller.enrollments()}
+      where assignment.id = any({assignment_ids}) and enrollment.student_id <> all({but_for})
+      except
+      select score.assignment_id, score.points_possible, score.student_id from {caller.scores()}
+      where score.assignment_id = any({assignment_ids})
+    ) gap order by gap.id, gap.student_id
     on conflict (assignment_id, student_id) do nothing
     """)
 }

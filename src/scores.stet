@@ -47,12 +47,17 @@ fn Columns.mark(self) -> Mark {
 
 data Stored is Row { student_id: Int, assignment_id: Int, columns: Columns }
 
+// Without the range, Postgres may read all of a course's scores for each batch of its students.
+fn of_students(rows: sql.Rows<Scores>, ids: [Int]) -> sql.Rows<Scores> {
+  rows.where("student_id = any({ids}) and student_id between {ids.min()} and {ids.max()}")
+}
+
 // Returns each of those students' marks, in the same order.
 pub fn marks_of(student_ids: [Int], rows: sql.Rows<Scores>, edit tx: Tx) -> List<Marks> {
   claim if succeeds { result.size == student_ids.size }
 
   var found = Map<Int, Map<Int, Mark>>()
-  for score in tx.all<Stored>("select * from {rows} where student_id = any({student_ids})") {
+  for score in tx.all<Stored>("select * from {of_students(rows, student_ids)}") {
     found.get_or_insert(score.student_id, Map())[score.assignment_id] = score.columns.mark()
   }
 
@@ -85,7 +90,7 @@ fn list_scores(
   page = students.list_students(caller, edit tx, filter, paging)
   ids = page.items.map(student => student.student_id)
   stored = tx.all<Stored>(
-    "select * from {caller.scores()} where assignment_id = {assignment} and student_id = any({ids})"
+    "select * from {of_students(caller.scores(), ids)} where assignment_id = {assignment}"
   )
 
   by_student = Map.of(stored, score => (score.student_id, score.columns.mark()))

@@ -30,13 +30,15 @@ pub Student is Json { skip standing }  // It's shown with their grade.
 
 pub data InSection is http.Query { section_id: Int? = none }
 
-// The students whose scores the caller may see.
+// The students whose scores the caller may see. Each name is looked up by its key, since a join
+// might try every pair.
 pub fn visible(caller: Participant, filter: InSection = InSection {}) -> sql.Rows<Student> {
   rows: sql.Rows<Student> = """
-    select enrollment.student_id, account.name, enrollment.section_id,
+    select enrollment.student_id, enrollment.section_id,
+      (select account.name from {caller.students()} where account.id = enrollment.student_id) as name,
       case when not {caller.is_closed} then 'running'
         when enrollment.is_incomplete then 'incomplete' else 'final' end as standing
-    from {caller.enrollments()} join {caller.students()} on account.id = enrollment.student_id
+    from {caller.enrollments()}
     """
 
   section_id = filter.section_id else return rows
