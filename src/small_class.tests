@@ -107,3 +107,29 @@ pub fn Class.grade(self, student: Person) -> Text {
 }
 
 pub fn Class.grades(self) -> List<Text> { [@ann, @bea, @cal].map(student => @grade(student)) }
+
+// Only Cal's final is unmarked. Homework drops a score, and loses 10% a day.
+//
+//         H1 /10   H2 /10   H3 /20           Final /100
+//   Ann   10       5        18, a day late   93
+//   Bea   9        9        18               75
+//   Cal   10       10       20
+pub fn marked_class() -> Class {
+  class = open_class("Ann")
+  tess = class.course.tess
+  with_penalty = scheme.replace(`"weight":40`, `"weight":40,"late_penalty_per_day":10`)
+  expect tess.client.put("{class.course.path}/categories", with_penalty).status() == 200
+  for (student, assignment, mark) in [
+    (class.ann, class.h3, school.late(18, 1)),
+    (class.ann, class.exam, graded(93)),
+    (class.bea, class.h2, graded(9)),
+    (class.bea, class.h3, graded(18)),
+    (class.cal, class.h1, graded(10)),
+    (class.cal, class.h2, graded(10)),
+    (class.cal, class.h3, graded(20)),
+  ] {
+    expect tess.enter(assignment, student, mark).status() == 204
+  }
+
+  class
+}
