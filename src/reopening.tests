@@ -1,7 +1,8 @@
 // Students who were given more time keep it when their course is reopened.
+import json
 import keys
-import server/scenarios { kill, start }
-import ./school { graded, with_server }
+import server/scenarios { Reply, kill, start }
+import ./school { Person, graded, with_server }
 import ./small_class { Class, as_missing, is_conflict, marked_class, more_time_for }
 
 with scenarios
@@ -72,5 +73,96 @@ test "a student stays on the list until they're withdrawn" {
     expect class.course.withdraw(class.cal).status() == 204
     expect class.course.place(class.cal, class.monday).status() == 204
     expect incomplete_in(class) == "[]"
+  })
+}
+
+// ## Any history of closing and reopening
+
+type Who = bea | cal
+
+// A closing's `incomplete` may be left out, or list nobody, either student or both.
+type Step =
+  | close(incomplete: List<Who>?, records_missing: Bool)
+  | reopen
+  | mark(Who)
+  | unmark(Who)
+  | move(Who)
+  | enroll_again(Who)
+
+// What the teacher has been told, as README.md has it. Only the final can lack a score.
+data Model { is_closed: Bool, listed: Set<Who>, unmarked: Set<Who> }
+
+// Returns whether the step should succeed.
+fn Model.follow(edit self, step: Step) -> Bool {
+  match step {
+    :close(incomplete, records_missing) => {
+      listed = Set.of(incomplete else [])
+      failed = @unmarked.difference(listed)
+      if @is_closed and not @listed.has_all(listed) { return false }
+      if not records_missing and not failed.is_empty() { return false }
+      if not @is_closed and incomplete is none and failed.has_any(@listed) { return false }
+      self = Model { is_closed: true, unmarked: @unmarked.intersection(listed), listed }
+    }
+    :reopen => @is_closed = false
+    :mark(who) | :unmark(who) if @is_closed and not @listed.has(who) => return false
+    :mark(who) => _ = @unmarked.swap_remove(who)
+    :unmark(who) => {
+      if @unmarked.has(who) { return false }
+      @unmarked.add(who)
+    }
+    :move(_) | :enroll_again(_) if @is_closed => return false
+    :move(_) => {}
+    :enroll_again(who) => _ = @listed.swap_remove(who)
+  }
+
+  true
+}
+
+fn person(class: Class, who: Who) -> Person {
+  if who is :bea { class.bea } else { class.cal }
+}
+
+fn send(class: Class, step: Step) -> Reply {
+  course = class.course
+  match step {
+    :close(incomplete, records_missing) => {
+      var body = json.object()
+      if incomplete is some(listed) {
+        body = body.put("incomplete", listed.map(who => person(class, who).id))
+      }
+
+      if records_missing { body = body.put("unmarked", "missing") }
+      class.close(body.finish())
+    }
+    :reopen => class.reopen()
+    :mark(who) => course.tess.enter(class.exam, person(class, who), graded(80))
+    :unmark(who) => course.tess.client.delete("{class.exam}/scores/{person(class, who).id}")
+    :move(who) => course.place(person(class, who), class.friday)
+    :enroll_again(who) => {
+      _ = course.withdraw(person(class, who))
+      course.place(person(class, who), class.monday)
+    }
+  }
+}
+
+type History = List<Step> where it.size <= 12
+
+test "after any history, nobody loses their extra time unless the teacher ends it" (
+  steps: History,
+) {
+  with_server(() => {
+    class = marked_class()
+    var model = Model { is_closed: false, listed: Set(), unmarked: Set.of([Who.cal]) }
+    first: List<Step> = [:close(some([:cal]), false)]
+    last: List<Step> = [:reopen, :close(none, true)]
+    for step in first + steps + last {
+      expect (send(class, step).status() == 204) == model.follow(step)
+      listed = Who.all.filter(who => model.listed.has(who)).map(who => person(class, who).id)
+      expect incomplete_in(class) == json.encode(listed)
+      for who in Who.all {
+        score = class.get("/grades/{person(class, who).id}").json_at("categories.1.work.0.score")
+        expect (score == "null") == model.unmarked.has(who)
+      }
+    }
   })
 }
