@@ -25,6 +25,8 @@ None.
 12. My grade and letter are the same in my report, in the list of grades and, once they're final, in the
     registrar's list.
 13. In a course that doesn't have `rounds_grades`, no figure is rounded to a whole percent.
+14. If I'd been given more time, a closing that leaves out `incomplete` after a reopening never records my
+    work as missing.
 
 ## Other rules
 

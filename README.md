@@ -204,9 +204,13 @@ api "$tess" PUT /courses/1/closing '{}'
 api "$tess" GET /courses/1/final-grades  # 3,Sam,Monday,86.00,Pass,final
 ```
 
-**To correct a final grade,** reopen the course with `DELETE /closing`. Everyone is then `running`, so
-note who's incomplete first, and list them again when you close. The scores that closing recorded stay,
-as ordinary scores.
+**To correct a final grade,** reopen the course with `DELETE /closing`. Everyone is then `running`. The
+scores that closing recorded stay, as ordinary scores, and `GET /closing` still lists who was `incomplete`.
+
+- If any of those students lacks a score, closing without an `incomplete` field gets 409 `not_ready`, and
+  changes nothing. List those who still need time, or send `"incomplete":[]` if nobody does.
+- Each closing that succeeds replaces the list. Withdrawing a student takes them off it, but moving them
+  to another section doesn't.
 
 ## What's proved
 
@@ -283,6 +287,8 @@ head in one of its courses.
 - Closing and reopening, and each student's `standing`, in src/closing.tests. That a final grade can't
   change, even by a write at the same time as the closing, is in src/closed.tests and
   test/stalled_write.py.
+- That a student keeps their extra time through a reopening. src/reopening.tests compares drawn histories
+  with a model.
 - Who may see and change what. src/access.tests tries each route as a stranger, in each role and after
   leaving, and checks which scores a caller's SQL can reach. It leaves the admin's routes, `PUT /closing`
   and the registrar's list to their own scenes. src/two_parts.tests has the people who have two parts.

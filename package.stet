@@ -8,5 +8,5 @@ limits src/main.stet
   // One file says which rows a statement can reach. Plain SQL can reach any.
   only src/access may use server/tables
   only src/comparison may use src/access.Reviewer.enrollments, src/access.Reviewer.scores
-  only src/closing may use src/access.Teacher.set_closing
+  only src/closing may use src/access.Teacher.set_closed, src/access.Teacher.set_open
   nobody may use db.unchecked

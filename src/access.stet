@@ -397,12 +397,17 @@ pub fn Participant.check_view(self, view: View) {
 // ## Closing a course
 
 // package.stet keeps this to the module that checks whether a course is ready.
-pub fn Teacher.set_closing(self, edit tx: Tx, is_closed: Bool, incomplete: [Int]) {
-  tx.must_change("update {Courses.rows()} set is_closed = {is_closed} where id = {@course_id()}")
+pub fn Teacher.set_closed(self, edit tx: Tx, incomplete: [Int]) {
+  tx.must_change("update {Courses.rows()} set is_closed = true where id = {@course_id()}")
   tx.execute("""
     update {Enrollments.rows()} set is_incomplete = not is_incomplete
     where course_id = {@course_id()} and is_incomplete <> (student_id = any({incomplete}))
     """)
+}
+
+// The list of incomplete students is kept for the next closing.
+pub fn Teacher.set_open(self, edit tx: Tx) {
+  tx.must_change("update {Courses.rows()} set is_closed = false where id = {@course_id()}")
 }
 
 pub fn course_closed() -> error.Error {

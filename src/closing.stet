@@ -6,7 +6,7 @@ import server/db { Tx }
 import server/http
 import server/row
 import server/verbs { Verbs }
-import ./access { Participant, Teacher }
+import ./access { Enrollments, Participant, Teacher }
 import ./students { Standing }
 
 pub fn add_routes(edit router: http.Router<Text>) {
@@ -36,13 +36,18 @@ fn show_closing(teacher: Teacher, edit tx: Tx) -> Closing {
   caller = teacher.participant
   Closing {
     is_closed: caller.is_closed,
-    incomplete: tx.all<Int>(
-      "select student_id from {caller.enrollments()} where is_incomplete order by student_id"
-    ),
+    incomplete: given_more_time(caller, edit tx),
     open_categories: open_categories(caller, edit tx),
     unreleased: unreleased(caller, edit tx),
-    unmarked: unmarked(caller, edit tx),
+    unmarked: unmarked(caller, edit tx, caller.enrollments()),
   }
+}
+
+// Those whom the last closing listed as incomplete, even if the course has been reopened since.
+fn given_more_time(caller: Participant, edit tx: Tx) -> List<Int> {
+  tx.all<Int>(
+    "select student_id from {caller.enrollments()} where is_incomplete order by student_id"
+  )
 }
 
 fn open_categories(caller: Participant, edit tx: Tx) -> List<Int> {
@@ -61,8 +66,7 @@ fn unreleased(caller: Participant, edit tx: Tx) -> List<Int> {
 data Marked is Row { assignment_id: Int, students: Int }
 
 // The counts are matched up here, since a join might count the scores again for each assignment.
-fn unmarked(caller: Participant, edit tx: Tx, but_for: [Int] = []) -> List<Unmarked> {
-  due = caller.enrollments().where("student_id <> all({but_for})")
+fn unmarked(caller: Participant, edit tx: Tx, due: sql.Rows<Enrollments>) -> List<Unmarked> {
   enrolled = row.required(tx.one<Int>("select count(*) from {due}"))
   counts = tx.all<Marked>("""
     select assignment_id, count(*) as students from {caller.scores()}
@@ -78,13 +82,16 @@ fn unmarked(caller: Participant, edit tx: Tx, but_for: [Int] = []) -> List<Unmar
 // ## Closing and reopening
 
 type ForUnmarked = | missing
-data Wanted is Json { incomplete: List<Int> = [], unmarked: ForUnmarked? = none }
+
+// `incomplete` may be left out, which isn't the same as an empty list, but it may not be null.
+data Wanted is Json { incomplete: List<Int>?? = none, unmarked: ForUnmarked? = none }
 
 // This reads all that a final grade depends on, whether or not it has to record anything. So a
 // write that began while the course was open either commits first, or conflicts and is run again.
 fn close(teacher: Teacher, edit tx: Tx, wanted: Wanted) {
   caller = teacher.participant
-  check_incomplete(caller, edit tx, wanted.incomplete)
+  incomplete = error.check_field("incomplete", wanted.incomplete else some([]), "is null")
+  check_incomplete(caller, edit tx, incomplete)
   if not open_categories(caller, edit tx).is_empty() {
     fail error.conflict("A category is empty, or has more to come.", code: "not_ready")
   }
@@ -93,16 +100,20 @@ fn close(teacher: Teacher, edit tx: Tx, wanted: Wanted) {
     fail error.conflict("An assignment hasn't been released.", code: "not_ready")
   }
 
-  gaps = unmarked(caller, edit tx, but_for: wanted.incomplete)
+  if wanted.incomplete is none and not caller.is_closed {
+    check_extra_time_is_over(caller, edit tx)
+  }
+
+  gaps = unmarked(caller, edit tx, caller.enrollments().where("student_id <> all({incomplete})"))
   if not gaps.is_empty() {
     if wanted.unmarked is none {
       fail error.conflict("Some work has no score.", code: "not_ready")
     }
 
-    record_missing(teacher, edit tx, gaps.map(gap => gap.assignment_id), but_for: wanted.incomplete)
+    record_missing(teacher, edit tx, gaps.map(gap => gap.assignment_id), but_for: incomplete)
   }
 
-  teacher.set_closing(edit tx, is_closed: true, incomplete: wanted.incomplete)
+  teacher.set_closed(edit tx, incomplete)
 }
 
 fn check_incomplete(caller: Participant, edit tx: Tx, ids: [Int]) {
@@ -115,6 +126,17 @@ fn check_incomplete(caller: Participant, edit tx: Tx, ids: [Int]) {
   }
 
   if standings.has(:final) { fail access.course_closed() }
+}
+
+// A teacher who reopened the course to correct one grade may have forgotten these students.
+fn check_extra_time_is_over(caller: Participant, edit tx: Tx) {
+  if given_more_time(caller, edit tx).is_empty() { return }
+  if not unmarked(caller, edit tx, caller.enrollments().where("is_incomplete")).is_empty() {
+    fail error.conflict(
+      "A student who was given more time has work with no score. Say who is still incomplete.",
+      code: "not_ready",
+    )
+  }
 }
 
 // If one of these scores is entered meanwhile, `on conflict` has the transaction run again, where
@@ -137,6 +159,4 @@ fn record_missing(teacher: Teacher, edit tx: Tx, assignment_ids: [Int], but_for:
     """)
 }
 
-fn reopen(teacher: Teacher, edit tx: Tx) {
-  teacher.set_closing(edit tx, is_closed: false, incomplete: [])
-}
+fn reopen(teacher: Teacher, edit tx: Tx) { teacher.set_open(edit tx) }

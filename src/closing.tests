@@ -172,7 +172,8 @@ test "reopening makes everyone running, and keeps the scores that closing record
     for _ in 0..2 {
       expect class.reopen().status() == 204
       expect class.grades() == ["90.13 A running", "63.00 D running", "80.00 B running"]
-      expect class.get("/closing").body.starts_with(`{"is_closed":false,"incomplete":[],`)
+      expect class.get("/closing").body
+        .starts_with("\{\"is_closed\":false,\"incomplete\":[{class.cal.id}],")
     }
 
     expect ada.enter(class.h3, class.bea, graded(20)).status() == 204
@@ -185,7 +186,7 @@ test "reopening makes everyone running, and keeps the scores that closing record
       expect ada.enter(assignment, class.dan, school.excused).status() == 204
     }
 
-    expect class.close(as_missing).status() == 204
+    expect class.close(`{"incomplete":[],"unmarked":"missing"}`).status() == 204
     expect class.grade(class.cal) == "32.00 F final" and class.grade(class.dan) == "null null final"
   })
 }

@@ -61,7 +61,7 @@ test "a student who's excused from everything is final, with no grade" {
       expect class.course.tess.enter(assignment, class.dan, excused).status() == 204
     }
 
-    expect class.close(as_missing).status() == 204
+    expect class.close(`{"incomplete":[],"unmarked":"missing"}`).status() == 204
     expect class.get("/final-grades").body
       .ends_with(",Cal,Monday,32.00,F,final\r\n{class.dan.id},Dan,Monday,,,final\r\n")
   })
