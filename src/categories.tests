@@ -1,0 +1,70 @@
+// A category keeps the settings that a request leaves out.
+import keys
+import server/scenarios { Reply }
+import ./school { with_server }
+import ./small_class { Class, marked_class }
+
+with scenarios
+with keys.Keys, KeyChecks = school.test_keys()
+
+fn put_categories(class: Class, listed: [Str]) -> Reply {
+  class.course.tess.client.put(
+    "{class.course.path}/categories",
+    "\{\"categories\":[{listed.join(",")}]}",
+  )
+}
+
+// `settings` is any more fields for Homework, each with a comma before it.
+fn rename_homework(class: Class, settings: Str = "") -> Reply {
+  homework = "\{\"id\":1,\"name\":\"Problem sets\",\"weight\":40{settings}}"
+  put_categories(class, [homework, `{"id":3,"name":"Exams","weight":60}`])
+}
+
+const setting_names: [Str] = ["drops_one", "more_to_come", "late_penalty_per_day"]
+
+fn settings_at(listed: Reply, at: Int) -> List<Text> {
+  setting_names.map(name => listed.json_at("categories.{at}.{name}"))
+}
+
+test "renaming a category changes no grade" {
+  with_server(() => {
+    class = marked_class()
+    listed = rename_homework(class)
+    expect listed.status() == 200 and listed.text_at("categories.0.name") == "Problem sets"
+    expect settings_at(listed, 0) == ["true", "false", "10.00"]
+    expect class.grades() == ["90.46 A running", "81.00 B running", "100.00 A running"]
+  })
+}
+
+test "it takes false or 0 to turn a setting off, and null is refused" {
+  with_server(() => {
+    class = marked_class()
+    for name in setting_names {
+      expect rename_homework(class, ",\"{name}\":null").status() == 400
+    }
+
+    (setting, grade) = each(
+      (`,"drops_one":false`, "86.80 B running"),
+      (`,"late_penalty_per_day":0`, "93.13 A running"),
+    )
+    expect rename_homework(class, setting).status() == 200
+    expect class.grade(class.ann) == grade
+  })
+}
+
+test "a new category has the defaults, while the others keep their settings" {
+  with_server(() => {
+    class = marked_class()
+    expect rename_homework(class, `,"more_to_come":true`).status() == 200
+    listed = put_categories(class, [
+      `{"id":1,"name":"Homework","weight":40}`,
+      `{"id":3,"name":"Exams","weight":50}`,
+      `{"name":"Quizzes","weight":10}`,
+    ])
+
+    expect settings_at(listed, 0) == ["true", "true", "10.00"]
+    expect settings_at(listed, 2) == ["false", "false", "0.00"]
+    expect settings_at(rename_homework(class, `,"more_to_come":false`), 0)
+      == ["true", "false", "10.00"]
+  })
+}
