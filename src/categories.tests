@@ -68,3 +68,53 @@ test "a new category has the defaults, while the others keep their settings" {
       == ["true", "false", "10.00"]
   })
 }
+
+// ## Any fields that are left out
+
+// Each setting is left out, turned off or turned on.
+data Settings { drops_one: Bool?, more_to_come: Bool?, has_penalty: Bool? }
+type Changes = List<Settings> where it.size <= 12
+
+fn Settings.values(self) -> List<Text?> {
+  [
+    @drops_one.map(is_on => "{is_on}"),
+    @more_to_come.map(is_on => "{is_on}"),
+    @has_penalty.map(is_on => if is_on { "12.50" } else { "0.00" }),
+  ]
+}
+
+test "each setting is what it was last said to be" (changes: Changes) {
+  with_server(() => {
+    class = marked_class()
+    var last_said: List<Text> = ["true", "false", "10.00"]
+    for change in changes {
+      var fields = ""
+      for at, given in change.values() {
+        value = given else continue
+        fields.add(",\"{setting_names[at]}\":{value}")
+        last_said[at] = value
+      }
+
+      listed = rename_homework(class, fields)
+      expect settings_at(listed, 0) == last_said
+      expect settings_at(listed, 1) == ["false", "false", "0.00"]
+    }
+  })
+}
+
+// No field has its default, so one that went back to it would show.
+test "the other routes that change a row keep the fields that are left out too" {
+  with_server(() => {
+    class = marked_class()
+    (path, tess) = (class.course.path, class.course.tess.client)
+    unusual = `{"target_grade":75,"rounds_grades":true,"letters":[{"letter":"P","from":0}]}`
+    course = tess.patch(path, unusual)
+    expect course.status() == 200 and tess.patch(path, `{}`).body == course.body
+
+    assignments = class.get("/assignments").body
+    expect tess.patch(class.exam, `{}`).status() == 200
+    expect class.get("/assignments").body == assignments
+
+    expect school.admin().patch("/departments/1", `{}`).int_at("head_id") == class.course.hana.id
+  })
+}
