@@ -27,6 +27,7 @@ None.
 13. In a course that doesn't have `rounds_grades`, no figure is rounded to a whole percent.
 14. If I'd been given more time, a closing that leaves out `incomplete` after a reopening never records my
     work as missing.
+15. Leaving out a category's setting never changes my grade.
 
 ## Other rules
 

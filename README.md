@@ -70,6 +70,9 @@ These are under `/courses/:course`, and are 404 to anyone who has no part in tha
 | `GET /final-grades` | teacher | |
 
 - An assistant reaches only their own sections' students, and a student only themselves.
+- A category that's sent with its `id` keeps whichever of `drops_one`, `more_to_come` and
+  `late_penalty_per_day` are left out, so it takes `false` or 0 to turn one off. Null is 400. In a new
+  category, they're off unless they're given.
 - Enrolling the head of the course's own department gets 409, with the code `heads_department`. A head
   who really takes a course needs the admin, who can clear the post (`"head_id":null`) while the teacher
   enrolls them, and then restore it.
@@ -116,7 +119,7 @@ that's set week by week, and turn it off once the last one has been added. While
 - Nobody in the course is told `needed`. An `estimate` uses the scores that the category has so far.
 - Running grades, subtotals, drops and distributions are the same as with it off.
 
-It's false when it's left out, so send it again with each `PUT /categories`.
+It stays on until you send `"more_to_come":false`.
 
 Assignments can be added to any category, but the service can't know of those that will be added to one
 that already has some and doesn't have `more_to_come`. Nor can it know of scores that will be changed.
@@ -289,6 +292,7 @@ head in one of its courses.
   test/stalled_write.py.
 - That a student keeps their extra time through a reopening. src/reopening.tests compares drawn histories
   with a model.
+- That a category keeps the settings that are left out, in src/categories.tests.
 - Who may see and change what. src/access.tests tries each route as a stranger, in each role and after
   leaving, and checks which scores a caller's SQL can reach. It leaves the admin's routes, `PUT /closing`
   and the registrar's list to their own scenes. src/two_parts.tests has the people who have two parts.

@@ -1,6 +1,7 @@
 // A course's categories, and each one's share of the grade. They're saved all at once, since their
 // weights have to add up.
 import error
+import format
 import json { Json }
 import sql { Row }
 import server/db { Tx }
@@ -32,14 +33,21 @@ pub fn list_categories(caller: Participant, edit tx: Tx) -> Listed {
   Listed { categories: tx.all<Stored>("select * from {caller.categories()} order by id") }
 }
 
+// A category keeps any of these that's left out. In a new one, it's off.
+pub data Settings {
+  drops_one: Bool? = none,
+  more_to_come: Bool? = none,
+  late_penalty_per_day: Percent? = none,
+}
+
+pub Settings is Json { null_is_none = false }
+
 // One that has an id is a change to that category, and one that hasn't is new.
 pub data Wanted is Json {
   id: Int? = none,
   name: Name,
   weight: Weight,
-  drops_one: Bool = false,
-  more_to_come: Bool = false,
-  late_penalty_per_day: Percent = 0,
+  settings: format.Flat<Settings> = format.Flat(Settings {}),
 }
 
 pub type Scheme = List<Wanted> where 1 <= it.size <= 50
@@ -80,18 +88,22 @@ pub fn save(teacher: Teacher, edit tx: Tx, scheme: Scheme) {
   // Changes come before additions, so that an id can only name a category that was already there.
   for each in scheme {
     id = each.id else continue
+    Settings { drops_one, more_to_come, late_penalty_per_day } = each.settings.value
     tx.must_change("""
-      update {rows} set name = {each.name}, weight = {each.weight}, drops_one = {each.drops_one},
-        more_to_come = {each.more_to_come}, late_penalty_per_day = {each.late_penalty_per_day}
+      update {rows} set name = {each.name}, weight = {each.weight},
+        drops_one = coalesce({drops_one}, drops_one),
+        more_to_come = coalesce({more_to_come}, more_to_come),
+        late_penalty_per_day = coalesce({late_penalty_per_day}, late_penalty_per_day)
       where id = {id}
       """)
   }
 
   for each in scheme.filter(wanted => wanted.id is none) {
+    Settings { drops_one, more_to_come, late_penalty_per_day } = each.settings.value
     tx.execute("""
       insert into {rows} (course_id, name, weight, drops_one, more_to_come, late_penalty_per_day)
-      values ({teacher.course_id()}, {each.name}, {each.weight}, {each.drops_one},
-        {each.more_to_come}, {each.late_penalty_per_day})
+      values ({teacher.course_id()}, {each.name}, {each.weight}, {drops_one else false},
+        {more_to_come else false}, {late_penalty_per_day else 0})
       """)
   }
 }

@@ -59,7 +59,7 @@ test "a new category has the defaults, while the others keep their settings" {
     listed = put_categories(class, [
       `{"id":1,"name":"Homework","weight":40}`,
       `{"id":3,"name":"Exams","weight":50}`,
-      `{"name":"Quizzes","weight":10}`,
+      each(`{"name":"Quizzes","weight":10}`, `{"id":null,"name":"Quizzes","weight":10}`),
     ])
 
     expect settings_at(listed, 0) == ["true", "true", "10.00"]
@@ -72,10 +72,10 @@ test "a new category has the defaults, while the others keep their settings" {
 // ## Any fields that are left out
 
 // Each setting is left out, turned off or turned on.
-data Settings { drops_one: Bool?, more_to_come: Bool?, has_penalty: Bool? }
-type Changes = List<Settings> where it.size <= 12
+data Change { drops_one: Bool?, more_to_come: Bool?, has_penalty: Bool? }
+type Changes = List<Change> where it.size <= 12
 
-fn Settings.values(self) -> List<Text?> {
+fn Change.values(self) -> List<Text?> {
   [
     @drops_one.map(is_on => "{is_on}"),
     @more_to_come.map(is_on => "{is_on}"),

@@ -75,7 +75,7 @@ fn more_to_come_in(listed: Reply) -> List<Text> {
   )
 }
 
-test "a teacher says which categories have more to come, and one that doesn't say has none" {
+test "a teacher says which categories have more to come, and a new one that doesn't say has none" {
   with_server(() => {
     tess = open_course().tess.client
     scheme = `[{"name":"A","weight":70,"more_to_come":true},{"name":"B","weight":30}]`
@@ -83,7 +83,7 @@ test "a teacher says which categories have more to come, and one that doesn't sa
     expect more_to_come_in(tess.get(path)) == ["true", "false"]
 
     body = `
-      {"categories":[{"id":4,"name":"A","weight":50},
+      {"categories":[{"id":4,"name":"A","weight":50,"more_to_come":false},
         {"id":5,"name":"B","weight":30,"more_to_come":true},
         {"name":"C","weight":20,"more_to_come":true}]}
       `

@@ -16,10 +16,14 @@ fn category(id: Int, name: Str, weight: Int, drops_one: Bool = false) -> Text {
     .put("name", name)
     .put("weight", weight)
     .put("drops_one", drops_one)
+    .put("more_to_come", false)
+    .put("late_penalty_per_day", 0)
     .finish()
 }
 
-fn with_more_to_come(category: Str) -> Text { category.replace("}", `,"more_to_come":true}`) }
+fn with_more_to_come(category: Str) -> Text {
+  category.replace(`"more_to_come":false`, `"more_to_come":true`)
+}
 
 fn set_categories(course: Course, categories: [Text]) {
   scheme = "\{\"categories\":[{categories.join(",")}]}"

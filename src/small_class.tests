@@ -24,7 +24,8 @@ pub data Class {
 }
 
 pub const scheme: Str = `
-  {"categories":[{"id":1,"name":"Homework","weight":40,"drops_one":true,"more_to_come":false},
+  {"categories":[{"id":1,"name":"Homework","weight":40,"drops_one":true,"more_to_come":false,
+      "late_penalty_per_day":0},
     {"id":3,"name":"Exams","weight":60}]}
   `
 
@@ -117,7 +118,7 @@ pub fn Class.grades(self) -> List<Text> { [@ann, @bea, @cal].map(student => @gra
 pub fn marked_class() -> Class {
   class = open_class("Ann")
   tess = class.course.tess
-  with_penalty = scheme.replace(`"weight":40`, `"weight":40,"late_penalty_per_day":10`)
+  with_penalty = scheme.replace(`"late_penalty_per_day":0`, `"late_penalty_per_day":10`)
   expect tess.client.put("{class.course.path}/categories", with_penalty).status() == 200
   for (student, assignment, mark) in [
     (class.ann, class.h3, school.late(18, 1)),

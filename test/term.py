@@ -242,7 +242,7 @@ with running():
         category["more_to_come"] = True
         call(teacher, "PUT", f"{course}/categories", {"categories": CATEGORIES})
         assert compare_with_model(targets=(0, 100)) == with_open_work
-        del category["more_to_come"]
+        category["more_to_come"] = False
 
     # So is a category with no assignments.
     CATEGORIES[0]["weight"] -= 10
