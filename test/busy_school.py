@@ -9,12 +9,13 @@ from dataclasses import dataclass
 from large_course import read_paths
 from service import ADMIN, add_person, call
 
+PSQL = ["psql", os.environ["DATABASE_URL"], "-Atq", "-v", "ON_ERROR_STOP=1"]
+
 
 def sql(*statements):
     """Runs each in a transaction of its own, and returns the words that they print."""
     commands = [part for statement in statements for part in ("-c", statement)]
-    psql = ["psql", os.environ["DATABASE_URL"], "-Atq", "-v", "ON_ERROR_STOP=1"]
-    return subprocess.check_output([*psql, *commands], text=True).split()
+    return subprocess.check_output([*PSQL, *commands], text=True).split()
 
 
 FILL = """
@@ -61,6 +62,10 @@ def add_course(students, assignments, unscored=0):
     )
 
 
+def analyze():
+    sql("set client_min_messages = error", "vacuum analyze")  # It would warn of each table that isn't ours.
+
+
 def stop_upkeep():
     """Postgres then learns nothing more of what the tables hold, until it's told to `analyze`."""
     tables = sql("select tablename from pg_tables where schemaname = current_schema()")
@@ -71,7 +76,7 @@ def put_in_use(students, assignments):
     """Adds 90 courses, and returns the last. Postgres's statistics know of no course that's added later."""
     stop_upkeep()
     courses = [add_course(students, assignments) for _ in range(90)]
-    sql("set client_min_messages = error", "vacuum analyze")
+    analyze()
     return courses[-1]
 
 

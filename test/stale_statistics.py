@@ -1,6 +1,6 @@
 #!/usr/bin/env python3
 """A large course's routes answer promptly, whatever Postgres last learned about the tables."""
-from busy_school import add_course, end_term_promptly, put_in_use, sql, stop_upkeep
+from busy_school import add_course, analyze, end_term_promptly, put_in_use, sql, stop_upkeep
 from service import running
 
 
@@ -25,7 +25,7 @@ def knows_nothing():
 
 def knows_one_tiny_course():
     tiny = add_course(students=2, assignments=3, unscored=2)
-    sql("analyze account, enrollment, assignment, score")
+    analyze()
     end_term_promptly(tiny)  # The server's connections may keep the plans that they make for it.
     return add_large_course()
 
