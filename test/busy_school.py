@@ -1,5 +1,6 @@
 """A database with many courses. Each has one section, one category and released assignments of 10 points,
 of which the last is the final. Every score is 8."""
+import contextlib
 import os
 import subprocess
 import time
@@ -10,12 +11,33 @@ from large_course import read_paths
 from service import ADMIN, add_person, call
 
 PSQL = ["psql", os.environ["DATABASE_URL"], "-Atq", "-v", "ON_ERROR_STOP=1"]
+STALLED = "pg_stat_activity where datname = current_database() and wait_event_type = 'Lock'"
 
 
 def sql(*statements):
     """Runs each in a transaction of its own, and returns the words that they print."""
     commands = [part for statement in statements for part in ("-c", statement)]
     return subprocess.check_output([*PSQL, *commands], text=True).split()
+
+
+@contextlib.contextmanager
+def locked(row):
+    """Meanwhile, a write stalls when it comes to change that row, as in "course where id = 1"."""
+    with subprocess.Popen(PSQL, stdin=subprocess.PIPE, stdout=subprocess.PIPE, text=True) as holder:
+        print(f"begin; select 1 from {row} for share;", file=holder.stdin, flush=True)
+        assert holder.stdout.readline() == "1\n"
+        try:
+            yield
+        finally:
+            holder.stdin.close()
+
+
+def wait_for_stalls(count):
+    for _ in range(200):
+        if len(sql(f"select 1 from {STALLED}")) >= count:
+            return
+        time.sleep(0.1)
+    raise AssertionError("a write didn't wait")
 
 
 FILL = """
