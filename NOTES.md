@@ -20,7 +20,7 @@ None.
 9. As a department's head, I can't be shut out of one of its courses by its teacher. But in one that
    I'm already enrolled in, I stay only a student until I'm withdrawn.
 10. Once my standing is `final`, my grade and letter can't change unless the teacher reopens the course,
-    and the registrar's list says what my report does.
+    even by a write at the same time as the closing. The registrar's list says what my report does.
 11. My final grade leaves out no assignment, except those that are excused or dropped.
 12. My grade and letter are the same in my report, in the list of grades and, once they're final, in the
     registrar's list.
@@ -28,6 +28,8 @@ None.
 14. If I'd been given more time, a closing that leaves out `incomplete` after a reopening never records my
     work as missing.
 15. Leaving out a category's setting never changes my grade.
+16. If my course is within the limits and ready, I can close it and get the registrar's list, whatever other
+    courses hold and whoever is working in them.
 
 ## Other rules
 

@@ -9,6 +9,7 @@ NOTES.md has the choices that were made where SPEC.md is silent.
 
 `stet build` writes tmp/main. Give it an admin's token of 16 bytes or more, and `DATABASE_URL` for
 Postgres 14 or later. It creates its own tables, and listens on `HOST` and `PORT` (127.0.0.1:8080).
+Several copies can share a database if they're the same build, so stop the older ones when you upgrade.
 Without a `DATABASE_URL`, this starts a development database:
 
     export ADMIN_TOKEN=$(openssl rand -hex 16)
@@ -88,6 +89,7 @@ These are under `/courses/:course`, and are 404 to anyone who has no part in tha
   Lists of students, scores and grades also take `?section_id=`.
 - Each server works on four distributions or registrar's lists at a time, and three for any one person.
   Others wait their turn for up to 30 s, and then get 503 with `Retry-After`.
+- A write waits for a closing of its own course, and never for work in another course.
 - A write that's repeated within a day with the same `Idempotency-Key` header is done once, apart
   from issuing a token.
 

@@ -130,7 +130,7 @@ pub check Participant {
   pub readonly is_closed: Bool,
 }
 
-data InCourse { course: Int }
+data InCourse { course: Int, request: http.Request }
 data Admission is Row { parts: Parts, is_closed: Bool }
 
 fn admit_to(course_id: Int, me: Int, edit tx: Tx) -> Participant {
@@ -146,8 +146,24 @@ fn admit_to(course_id: Int, me: Int, edit tx: Tx) -> Participant {
   Participant { course_id, account_id: me, parts, is_closed }
 }
 
+// A write locks its course before it reads anything, and until it commits. Graders share the lock,
+// and the teacher's other writes have it alone. Unlike a row's lock, it's granted in order, so busy
+// graders can't keep a closing waiting.
+fn InCourse.lock_if_write(self, me: Int, edit tx: Tx, is_shared: Bool) {
+  if not @request.may_write() { return }
+
+  _ = error.found(tx.one<Text>("""
+    select case when {is_shared} or teacher_id <> {me}
+      then pg_advisory_xact_lock_shared(key)::text else pg_advisory_xact_lock(key)::text end
+    from {courses_with(me)},
+      lateral (select hashtextextended(current_schema() || ' course', course.id) as key) lock
+    where course.id = {@course}
+    """))
+}
+
 pub Participant is verbs.Caller<Text> {
   checks = ["in the course"]
+  may_write = false  // It doesn't lock the course.
   fn admit(take by: SignedIn<Text>, given: InCourse, edit tx: Tx) -> Participant {
     admit_to(given.course, account_id(by), edit tx)
   }
@@ -163,6 +179,7 @@ pub check Teacher { pub readonly participant: Participant }
 pub Teacher is verbs.Caller<Text> {
   checks = ["in the course", "teaches it"]
   fn admit(take by: SignedIn<Text>, given: InCourse, edit tx: Tx) -> Teacher {
+    given.lock_if_write(account_id(by), edit tx, is_shared: false)
     admit_teacher(given.course, account_id(by), edit tx)
   }
 }
@@ -319,6 +336,15 @@ pub fn Participant.enrollments(self) -> sql.Rows<Enrollments> {
   all.where("(section_id in (select assistant.section_id from {posts_of(@account_id)})) is true")
 }
 
+// The admin can't name another head of the course's department until the transaction ends.
+pub fn Teacher.lock_head(self, edit tx: Tx) -> Int? {
+  row.required(tx.one<Int?>("""
+    select head_id from {Departments.rows()}
+    where id = (select course.department_id from {Courses.rows()} where course.id = {@course_id()})
+    for share
+    """))
+}
+
 pub fn Participant.students(self) -> sql.Rows<Accounts> {
   Accounts.rows().where("id in (select enrollment.student_id from {@enrollments()})").read_only()
 }
@@ -343,6 +369,7 @@ pub check Grader { pub readonly participant: Participant }
 pub Grader is verbs.Caller<Text> {
   checks = ["in the course", "teaches or assists in it"]
   fn admit(take by: SignedIn<Text>, given: InCourse, edit tx: Tx) -> Grader {
+    given.lock_if_write(account_id(by), edit tx, is_shared: true)
     participant = admit_to(given.course, account_id(by), edit tx)
     if not participant.is_grader() { fail error.forbidden() }
     Grader { participant }
@@ -422,6 +449,7 @@ pub check Reviewer { pub readonly participant: Participant }
 
 pub Reviewer is verbs.Caller<Text> {
   checks = ["in the course", "teaches it or heads its department", "doesn't study it"]
+  may_write = false  // It doesn't lock the course.
   fn admit(take by: SignedIn<Text>, given: InCourse, edit tx: Tx) -> Reviewer {
     admit_reviewer(given.course, account_id(by), edit tx)
   }

@@ -86,8 +86,8 @@ type ForUnmarked = | missing
 // `incomplete` may be left out, which isn't the same as an empty list, but it may not be null.
 data Wanted is Json { incomplete: List<Int>?? = none, unmarked: ForUnmarked? = none }
 
-// This reads all that a final grade depends on, whether or not it has to record anything. So a
-// write that began while the course was open either commits first, or conflicts and is run again.
+// The teacher has the course's lock alone, so any other write to it either has committed already,
+// or waits and then finds it closed.
 fn close(teacher: Teacher, edit tx: Tx, wanted: Wanted) {
   caller = teacher.participant
   incomplete = error.check_field("incomplete", wanted.incomplete else some([]), "is null")
@@ -139,9 +139,7 @@ fn check_extra_time_is_over(caller: Participant, edit tx: Tx) {
   }
 }
 
-// If one of these scores is entered meanwhile, `on conflict` has the transaction run again, where
-// it would otherwise fail as a duplicate. `except` reads the scores once, where `not exists` might
-// read them for each gap.
+// `except` reads the scores once, where `not exists` might read them for each gap.
 fn record_missing(teacher: Teacher, edit tx: Tx, assignment_ids: [Int], but_for: [Int]) {
   caller = teacher.participant
   tx.execute("""
@@ -155,7 +153,6 @@ fn record_missing(teacher: Teacher, edit tx: Tx, assignment_ids: [Int], but_for:
       select score.assignment_id, score.points_possible, score.student_id from {caller.scores()}
       where score.assignment_id = any({assignment_ids})
     ) gap order by gap.id, gap.student_id
-    on conflict (assignment_id, student_id) do nothing
     """)
 }
 

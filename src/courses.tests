@@ -1,4 +1,5 @@
 import keys
+import tasks
 import server/scenarios { Reply }
 import server/test_db
 import ./database
@@ -266,5 +267,23 @@ test "rounds_grades is true or false, and only the teacher changes it" {
 test "a course from before the upgrade doesn't round" {
   test_db.run(main.main, database.Migrations.steps[..21], inserts: [old_course], () => {
     expect school.admin().get("/courses/1").json_at("rounds_grades") == "false"
+  })
+}
+
+test "two changes at once to different fields are both kept" {
+  with_server(() => {
+    course = open_course()
+    (tess, essay) = (course.tess.client, course.assign(course.homework, 10))
+    (client, path, changes) = each(
+      (tess, course.path, [`{"title":"Sums"}`, `{"rounds_grades":true}`]),
+      (tess, essay, [`{"title":"Sums"}`, `{"is_final":true}`]),
+      (school.admin(), "/departments/1", [`{"name":"Sums"}`, `{"head_id":null}`]),
+    )
+
+    statuses =
+      simulate(only: [], () => tasks.map_index(2, i => client.patch(path, changes[i]).status()))
+    stored = client.patch(path, `{}`).body
+    expect statuses == [200, 200]
+      and changes.all(change => stored.contains(change.trim_chars(ascii_set(`{}`))))
   })
 }

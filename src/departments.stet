@@ -49,7 +49,8 @@ fn change_department(
   patch: http.Patch<Details>,
 ) -> Department {
   departments = access.departments_for_admin(admin)
-  current = error.found(tx.one<Details>("select * from {departments} where id = {id}"))
+  current =
+    error.found(tx.one<Details>("select * from {departments} where id = {id} for no key update"))
   details = patch.applied_to(current)
   check_head(admin, edit tx, details)
   error.found(tx.execute_one<Department>("""

@@ -125,8 +125,9 @@ fn enter_score(grader: Grader, edit tx: Tx, assignment: Int, student: Int, mark:
     on conflict (assignment_id, student_id) do nothing
     """)
 
+  // If another grader removes the score just now, it's as if they had done so after this update.
   if added == 0 {
-    tx.must_change("""
+    tx.execute("""
       update {grader.scores()} set status = {status}, points = {points}, days_late = {days_late}
       where assignment_id = {assignment} and student_id = {student}
       """)

@@ -101,3 +101,24 @@ test "when two graders enter a score at once, one of them is kept whole" {
       or kept == `{"status":"late","points":4.00,"days_late":2}`
   })
 }
+
+test "a score that's changed and removed at once ends as the new one, or as none" {
+  with_server(() => {
+    course = open_course()
+    monday = course.open_section("Monday")
+    (sam, essay) = (course.add_student("Sam", monday), course.assign(course.homework, 10))
+    expect course.tess.enter(essay, sam, graded(3)).status() == 204
+    remover = each(0, 1)
+    statuses = simulate(only: [], () => tasks.map_index(2, i => {
+      if i == remover {
+        return course.tess.client.delete("{essay}/scores/{sam.id}").status()
+      }
+
+      monday.assistant.enter(essay, sam, graded(10)).status()
+    }))
+
+    kept = course.tess.client.get("{essay}/scores").json_at("items.0.score")
+    expect statuses == [204, 204]
+    expect kept == "null" or kept == `{"status":"graded","points":10.00}`
+  })
+}

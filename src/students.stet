@@ -63,13 +63,9 @@ data Placement is Json { section_id: Int }
 
 // A head who's already enrolled has no oversight of the course to lose, and may still be moved.
 fn would_shut_out_head(teacher: Teacher, edit tx: Tx, student: Int) -> Bool {
-  tx.one<Int>("""
-    select department.id
-    from {teacher.course()} join {access.departments()} on department.id = course.department_id
-    where department.head_id = {student}
-      and not exists (select 1 from {teacher.enrollments()} where enrollment.student_id = {student})
-    """)
-    is not none
+  teacher.lock_head(edit tx) == student
+    and tx.one<Int>("select student_id from {teacher.enrollments()} where student_id = {student}")
+      is none
 }
 
 // A student who's already enrolled moves to that section, and keeps their scores.

@@ -52,4 +52,4 @@ with running():
     check_undisturbed(f"course where id = {course.id}", "DELETE", "/closing")
     score = f"score where assignment_id = {first} and student_id = {student}"
     check_undisturbed(score, "PATCH", f"/assignments/{first}", {"points_possible": 20})
-    check_undisturbed(score, "PUT", f"/assignments/{first}/scores/{student}", {"status": "missing"})
+    check_undisturbed(f"assignment where id = {first}", "DELETE", f"/assignments/{first}/release")

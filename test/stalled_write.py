@@ -1,54 +1,55 @@
 #!/usr/bin/env python3
-"""A write that begins while a course is open, and stalls until it has been closed, is refused."""
-import os
-import subprocess
-import time
+"""A write at the same time as a closing either counts before the grades are final, or is refused."""
 from concurrent.futures import ThreadPoolExecutor
 
+from busy_school import locked, wait_for_stalls
 from large_course import open_large_course
 from service import call, running
 
-PSQL = ["psql", os.environ["DATABASE_URL"], "-Atq"]
+CLOSING = ("PUT", "closing", {})
 
 
-def wait_for_stall():
-    for _ in range(200):
-        if subprocess.check_output([*PSQL, "-c", "select 1 from pg_stat_activity"
-                                    " where datname = current_database() and wait_event_type = 'Lock'"]):
-            return
-        time.sleep(0.1)
-    raise AssertionError("the write didn't wait")
+def send(method, route, body=None):
+    return call(teacher, method, f"{course}/{route}", body)
 
 
-def check_stalled(locked_rows, method, route, body=None):
-    with (
-        ThreadPoolExecutor(1) as pool,
-        subprocess.Popen(PSQL, stdin=subprocess.PIPE, stdout=subprocess.PIPE, text=True) as holder,
-    ):
-        print(f"begin; select 1 from {locked_rows} for share;", file=holder.stdin, flush=True)
-        assert holder.stdout.readline() == "1\n"
-        write = pool.submit(call, teacher, method, f"{course}/{route}", body)
-        wait_for_stall()
+def overlap(row, first, second):
+    """The first stalls as it's about to change `row`, and the second has to wait for it. Returns any refusals."""
+    with ThreadPoolExecutor(2) as pool, locked(row):
+        replies = []
+        for request in [first, second]:
+            replies.append(pool.submit(send, *request))
+            wait_for_stalls(len(replies))
+    return [reply.exception() for reply in replies]
 
-        call(teacher, "PUT", f"{course}/closing", {})
-        final = call(teacher, "GET", f"{course}/final-grades")
-        holder.stdin.close()
-        refusal = write.exception()
 
-    assert refusal and refusal.code == 409 and b"course_closed" in refusal.read(), route
-    assert call(teacher, "GET", f"{course}/final-grades") == final
-    call(teacher, "DELETE", f"{course}/closing")
+def is_conflict(refusal, code):
+    return refusal is not None and refusal.code == 409 and code in refusal.read()
+
+
+def check_stalled(row, *write, leaves_it_ready=True):
+    send("PUT", "closing", {"unmarked": "missing"})
+    final = send("GET", "final-grades")
+    send("DELETE", "closing")
+
+    closing_refusal, write_refusal = overlap("course where id = 1", CLOSING, write)
+    assert closing_refusal is None and is_conflict(write_refusal, b"course_closed"), write
+    assert send("GET", "final-grades") == final
+    send("DELETE", "closing")
+
+    write_refusal, closing_refusal = overlap(row, write, CLOSING)
+    assert write_refusal is None, write
+    assert closing_refusal is None if leaves_it_ready else is_conflict(closing_refusal, b"not_ready"), write
+    send("DELETE", "closing")
 
 
 with running():
     course, teacher, _ = open_large_course(3)
-    call(teacher, "PUT", f"{course}/closing", {"unmarked": "missing"})
-    call(teacher, "DELETE", f"{course}/closing")
-
     score = "score where assignment_id = 1 and student_id = 4"
     check_stalled(score, "PUT", "assignments/1/scores/4", {"status": "missing"})
-    check_stalled(score, "DELETE", "assignments/1/scores/4")
-    check_stalled("assignment where id = 1", "DELETE", "assignments/1/release")
+    check_stalled(score, "DELETE", "assignments/1/scores/4", leaves_it_ready=False)
+    check_stalled("assignment where id = 1", "DELETE", "assignments/1/release", leaves_it_ready=False)
+    send("PUT", "assignments/1/release")
     check_stalled("assignment where id = 1", "PATCH", "assignments/1", {"category_id": 5})
-    check_stalled("category where id = 1", "PUT", "categories", call(teacher, "GET", f"{course}/categories"))
+    check_stalled("category where id = 1", "PUT", "categories", send("GET", "categories"))
     check_stalled("enrollment where student_id = 4", "DELETE", "students/4")
