@@ -89,7 +89,8 @@ These are under `/courses/:course`, and are 404 to anyone who has no part in tha
   Lists of students, scores and grades also take `?section_id=`.
 - Each server works on four distributions or registrar's lists at a time, and three for any one person.
   Others wait their turn for up to 30 s, and then get 503 with `Retry-After`.
-- A write waits for a closing of its own course, and never for work in another course.
+- A write waits for a closing of its own course, but not for one of another. Each server works on six of
+  a course's writes at a time. Others wait their turn for up to 30 s, and then get 503 with `Retry-After`.
 - A write that's repeated within a day with the same `Idempotency-Key` header is done once, apart
   from issuing a token.
 

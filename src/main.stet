@@ -24,6 +24,7 @@ import ./registrar
 import ./scores
 import ./sections
 import ./students
+import ./write_queue
 
 // Whichever route computes a figure, it only uses unreleased scores once its caller has been
 // allowed them. access.stet proves who those two functions allow.
@@ -82,6 +83,7 @@ fn main() {
           request => access.sign_in(request, admin_token),
           http.json_errors,
           add_routes,
+          order: write_queue.ByCourse { max_body: http_config.max_body },
         )
       }
     })

@@ -1,5 +1,9 @@
 #!/usr/bin/env python3
 """Work in one course neither waits for a write in another, nor makes that write start again."""
+import contextlib
+import os
+import socket
+import time
 from concurrent.futures import ThreadPoolExecutor
 
 from busy_school import STALLED, add_course, analyze, locked, promptly, sql, wait_for_stalls
@@ -44,12 +48,39 @@ def check_undisturbed(row, method, route, body=None):
     assert sql(f"select xmin from {row}") == [first_try], f"{method} {route} was run again"
 
 
+def check_backlog():
+    """More writes wait for a closing than the server has connections to its database."""
+    with ThreadPoolExecutor(41) as pool, locked(f"course where id = {course.id}"):
+        closing = pool.submit(call, course.teacher, "PUT", f"{course.path}/closing", {})
+        wait_for_stalls(1)
+        paths = [f"{course.path}/assignments/{first}/scores/{each}" for each in course.students[:40]]
+        writes = [pool.submit(call, course.teacher, "PUT", path, {"status": "excused"}) for path in paths]
+        wait_for_stalls(3)
+        write_everywhere_else()
+    closing.result()
+    assert all(write.exception().code == 409 for write in writes)
+
+
+def check_slow_strangers():
+    _, stranger = add_person("Dan")
+    request = (f"PUT {course.path}/closing HTTP/1.1\r\nhost: 127.0.0.1\r\nauthorization: Bearer {stranger}\r\n"
+               "content-type: application/json\r\ncontent-length: 2\r\n\r\n{")
+    with contextlib.ExitStack() as unfinished:
+        for _ in range(20):
+            connection = unfinished.enter_context(socket.create_connection(("127.0.0.1", os.environ["PORT"])))
+            connection.sendall(request.encode())
+        time.sleep(0.5)
+        promptly(course.teacher, "PUT", f"{course.path}/assignments/{first}/release")
+
+
 with running():
     course = add_course(students=1000, assignments=20, unscored=2)
     analyze()
     first, student = course.assignments[0], course.students[0]
     check_undisturbed(f"course where id = {course.id}", "PUT", "/closing", {"unmarked": "missing"})
+    check_backlog()
     check_undisturbed(f"course where id = {course.id}", "DELETE", "/closing")
     score = f"score where assignment_id = {first} and student_id = {student}"
     check_undisturbed(score, "PATCH", f"/assignments/{first}", {"points_possible": 20})
     check_undisturbed(f"assignment where id = {first}", "DELETE", f"/assignments/{first}/release")
+    check_slow_strangers()
