@@ -2,7 +2,9 @@
 
 ## Open questions about the spec
 
-None.
+- Should rule 16 hold on a server that's overloaded? Registrar's lists and distributions share four turns,
+  so if dozens of people ask about the largest courses at once, a list can wait 30 s and get 503 with
+  `Retry-After`. For now that limit stays, since it keeps connections free for everyone else.
 
 ## Rules that must always hold
 
@@ -75,6 +77,7 @@ None.
   and leave out the students who have no grade. A withdrawn student is in none of its figures.
 - A student who's listed twice as incomplete counts once, and one who has every score may be listed.
 - `PUT /closing` gives 400 for an id that isn't enrolled, before `course_closed`, before `not_ready`.
+  `"incomplete":null` is 400 too, and doesn't count as leaving it out.
 - In a closed course, a body that can't be read is still 400, and a score is still 404 if its student or
   assignment isn't one that the caller can reach. A write from before the closing that's repeated with
   its `Idempotency-Key` gets its first reply.

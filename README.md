@@ -315,6 +315,10 @@ head in one of its courses.
   grades. Its 1.5 million scores take 2 to 5 s to compare across sections or to list for the registrar.
   Closing it takes about a second, and the other routes that it times take up to about 0.3 s.
 - Closing that course with all 1.5 million to record as missing, in slow/all_missing.py, which is run
-  by hand. That takes over a minute.
+  by hand. That can take over a minute.
+- That a course answers promptly while Postgres's statistics know nothing of it, in test/new_course_*.py
+  and test/stale_statistics.py. slow/largest_new_course.py, which is run by hand, has the largest.
+- That work in one course neither waits for a write in another nor makes it fail, in test/courses_apart.py
+  and test/closing_among_others.py.
 - That every GET route answers 20 requests at once in a large course, in test/crowd.py, and on a
   machine that's several times slower, in test/slow_machine.py, which needs Valgrind.
