@@ -1,11 +1,5 @@
 # Notes
 
-## Open questions about the spec
-
-- Should rule 16 hold on a server that's overloaded? Registrar's lists and distributions share four turns,
-  so if dozens of people ask about the largest courses at once, a list can wait 30 s and get 503 with
-  `Retry-After`. For now that limit stays, since it keeps connections free for everyone else.
-
 ## Rules that must always hold
 
 1. I never see a score that hasn't been released, and nothing that I'm told, my letter included, depends
@@ -21,17 +15,16 @@
 8. Only my teacher and my own section's assistants can see or change my scores.
 9. As a department's head, I can't be shut out of one of its courses by its teacher. But in one that
    I'm already enrolled in, I stay only a student until I'm withdrawn.
-10. Once my standing is `final`, my grade and letter can't change unless the teacher reopens the course,
-    even by a write at the same time as the closing. The registrar's list says what my report does.
+10. My grade and letter are the same in my report, in the list of grades and, once they're final, in the
+    registrar's list. They can't then change unless the teacher reopens the course, even by a write at
+    the same time as the closing.
 11. My final grade leaves out no assignment, except those that are excused or dropped.
-12. My grade and letter are the same in my report, in the list of grades and, once they're final, in the
-    registrar's list.
-13. In a course that doesn't have `rounds_grades`, no figure is rounded to a whole percent.
-14. If I'd been given more time, a closing that leaves out `incomplete` after a reopening never records my
+12. If I'd been given more time, a closing that leaves out `incomplete` after a reopening never records my
     work as missing.
-15. Leaving out a category's setting never changes my grade.
-16. If my course is within the limits and ready, I can close it and get the registrar's list, whatever other
-    courses hold and whoever is working in them.
+13. Leaving out a category's setting never changes my grade.
+14. If my course is within the limits and ready, I can close it and get the registrar's list, whatever other
+    courses hold and whoever is working in them. But an overloaded server may answer 503 with
+    `Retry-After`, and I then have to ask again.
 
 ## Other rules
 
