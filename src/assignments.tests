@@ -1,7 +1,9 @@
 import keys
 import tasks
 import server/scenarios
+import ./essay_class { essay_class }
 import ./school { assignment_body, database_refuses, open_course, with_server }
+import ./small_class { is_conflict }
 
 with scenarios
 with keys.Keys, KeyChecks = school.test_keys()
@@ -39,6 +41,28 @@ test "an assignment has points, and always has a category of its own course" {
     _ = course.assign(course.homework, 10)
     only_exams = `{"categories":[{"id":3,"name":"Exams","weight":100}]}`
     expect tess.put("{course.path}/categories", only_exams).text_at("code") == "has_assignments"
+  })
+}
+
+test "changing the points possible doesn't scale the scores, but does the late penalty" {
+  with_server(() => {
+    class = essay_class()
+    expect class.grades() == ["90.00 A running", "70.00 C running", "60.00 D running"]
+    expect class.course.tess.client.patch(class.essay, `{"points_possible":20}`).status() == 200
+    expect class.grades() == ["45.00 F running", "30.00 F running", "30.00 F running"]
+  })
+}
+
+test "the points possible can't be lowered beneath a withdrawn student's score" {
+  with_server(() => {
+    class = essay_class()
+    (course, tess) = (class.course, class.course.tess.client)
+    expect course.withdraw(class.ann).status() == 204
+    expect is_conflict(tess.patch(class.essay, `{"points_possible":8.99}`), "too_few_points")
+    expect tess.patch(class.essay, `{"points_possible":9}`).status() == 200
+
+    expect course.place(class.ann, class.monday).status() == 204
+    expect class.grades() == ["100.00 A running", "78.88 C running", "66.66 D running"]
   })
 }
 

@@ -1,6 +1,7 @@
 import keys
 import server/scenarios { kill, start }
 import server/test_db
+import ./essay_class { essay_class }
 import ./school { graded, with_server }
 import ./small_class { as_missing, closed_class, is_conflict, more_time_for, open_class }
 
@@ -119,6 +120,24 @@ test "only the teacher closes a course, reopens it or asks about that" {
       expect person.client.put(path, as_missing).status() == status
       expect person.client.delete(path).status() == status
     }
+  })
+}
+
+test "the admin can only close a course by issuing its teacher's token" {
+  with_server(() => {
+    class = essay_class()
+    (path, tess) = (class.course.path, class.course.tess)
+    expect school.admin().put("{path}/closing", `{}`).status() == 404
+
+    token = school.admin().post("/accounts/{tess.id}/token", "").text_at("token")
+    stand_in = school.with_token("stand-in", token)
+    expect tess.client.put("{path}/closing", `{}`).status() == 401
+    expect stand_in.put("{path}/closing", `{}`).status() == 204
+    expect stand_in.get("{path}/final-grades").body.lines()[1..] == [
+      "{class.ann.id},Ann,Monday,90.00,A,final",
+      "{class.bea.id},Bea,Monday,70.00,C,final",
+      "{class.cal.id},Cal,Monday,60.00,D,final",
+    ]
   })
 }
 

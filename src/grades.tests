@@ -1,5 +1,6 @@
 import keys
 import server/scenarios
+import ./essay_class { essay_class }
 import ./school { excused, graded, late, missing, open_course, with_server }
 
 with scenarios
@@ -109,6 +110,21 @@ test "a grade is judged by its course's target, unless the request names another
 
     body = school.course_body(1, "Honors").replace(`"title"`, `"target_grade":85,"title"`)
     expect course.tess.client.post("/courses", body).json_at("target_grade") == "85.00"
+  })
+}
+
+test "an empty target or target letter counts as left out" {
+  with_server(() => {
+    class = essay_class()
+    path = "{class.course.path}/grades/{class.ann.id}"
+    for (query, target) in [
+      ("target=", "60.00"),
+      ("target_letter=", "60.00"),
+      ("target=&target_letter=B", "80.00"),
+      ("target=75&target_letter=", "75.00"),
+    ] {
+      expect class.ann.client.get("{path}?{query}").json_at("target") == target
+    }
   })
 }
 

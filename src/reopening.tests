@@ -2,6 +2,7 @@
 import json
 import keys
 import server/scenarios { Reply, kill, start }
+import ./essay_class { essay_class }
 import ./school { Person, graded, with_server }
 import ./small_class { Class, as_missing, is_conflict, marked_class, more_time_for }
 
@@ -73,6 +74,34 @@ test "a student stays on the list until they're withdrawn" {
     expect class.course.withdraw(class.cal).status() == 204
     expect class.course.place(class.cal, class.monday).status() == 204
     expect incomplete_in(class) == "[]"
+  })
+}
+
+test "a student's extra time covers work that's set after the reopening" {
+  with_server(() => {
+    class = essay_class()
+    (course, tess) = (class.course, class.course.tess.client)
+    path = "{course.path}/closing"
+    expect tess.put(path, more_time_for([class.cal])).status() == 204
+    expect tess.delete(path).status() == 204
+
+    quiz = course.assign(course.homework, 10)
+    course.release(quiz)
+    expect is_conflict(tess.put(path, as_missing), "not_ready")
+    expect course.tess.enter(quiz, class.cal, school.excused).status() == 204
+    expect tess.put(path, as_missing).status() == 204
+    expect class.grades() == ["45.00 F final", "35.00 F final", "60.00 D final"]
+  })
+}
+
+test "a closing that's repeated with its key after a reopening doesn't close the course again" {
+  with_server(() => {
+    course = essay_class().course
+    (path, tess) = ("{course.path}/closing", course.tess.client)
+    with_key = tess.with_header("idempotency-key", "the first and only")
+    expect with_key.put(path, `{}`).status() == 204 and tess.delete(path).status() == 204
+    expect with_key.put(path, `{}`).status() == 204
+    expect tess.get(path).json_at("is_closed") == "false"
   })
 }
 

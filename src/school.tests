@@ -23,6 +23,14 @@ pub fn with_token(name: Str, token: Str) -> TestClient {
 
 pub fn admin() -> TestClient { with_token("admin", admin_token) }
 
+// Returns each item of a list in the reply, as a reply of its own.
+pub fn items_in(reply: Reply, list: Str = "items") -> List<Reply> {
+  List.filled_by(reply.int_at("{list}.size"), at => Reply {
+    ..reply,
+    body: reply.json_at("{list}.{at}"),
+  })
+}
+
 pub data Person { id: Int, client: TestClient }
 
 pub fn add_person(name: Str, role: Str = "member") -> Person {

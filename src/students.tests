@@ -1,7 +1,8 @@
 import keys
 import tasks
 import server/scenarios
-import ./school { Person, add_person, open_course, with_server }
+import ./essay_class { essay_class }
+import ./school { Person, add_person, items_in, open_course, with_server }
 
 with scenarios
 with keys.Keys, KeyChecks = school.test_keys()
@@ -33,6 +34,22 @@ test "a student sees themselves, an assistant their section and the teacher ever
     expect friday.assistant.client.delete("{path}/{sam.id}").status() == 403
     expect course.tess.client.delete("{path}/{sam.id}").status() == 204
     expect sam.client.get(course.path).status() == 404
+  })
+}
+
+test "lists of students, grades and scores come a page at a time" {
+  with_server(() => {
+    class = essay_class()
+    (course, tess) = (class.course, class.course.tess.client)
+    for path in ["{course.path}/students", "{course.path}/grades", "{class.essay}/scores"] {
+      first = tess.get("{path}?limit=2")
+      expect items_in(first).map(each => each.text_at("name")) == ["Ann", "Bea"]
+
+      last = tess.get("{path}?limit=2&after={first.text_at("next")}")
+      expect items_in(last).map(each => each.text_at("name")) == ["Cal"]
+      expect not last.body.contains(`"next"`)
+      for limit in [0, 101] { expect tess.get("{path}?limit={limit}").status() == 400 }
+    }
   })
 }
 
