@@ -5,12 +5,11 @@ import server/db { Tx }
 import server/http
 import server/verbs { Verbs }
 import ./access { Reviewer }
-import ./courses
-import ./grades
 import ./grading/distribution { Distribution, summarize }
 import ./grading/marks { Percent }
-import ./grading/report { Marks, Policy, View, agree_if_released }
-import ./grading/weighting { Rounding, running_grade }
+import ./grading/report { Marks, Rubric, View, agree_if_released }
+import ./grading/weighting { running_grade }
+import ./rubrics
 import ./scores
 import ./sections { Section }
 import ./whole_course
@@ -35,13 +34,12 @@ fn compare_in_turn(reviewer: Reviewer, question: Question) -> Comparison {
 
 fn compare_sections(reviewer: Reviewer, edit tx: Tx, question: Question) -> Comparison {
   rows = reviewer.scores(question.scores)
-  rounding = courses.show_course(reviewer.participant, edit tx).rounding()
-  syllabus = grades.load_syllabus(reviewer.participant, edit tx)
+  rubric = rubrics.load(reviewer.participant, edit tx)
   seats = tx.all<Seat>("select * from {reviewer.enrollments()} order by student_id")
   var graded = List<Graded>()
   for batch in seats.chunks(whole_course.students_per_batch) {
     entered = scores.marks_of(batch.map(seat => seat.student_id), rows, edit tx)
-    graded.append(grade_batch(batch, syllabus, entered, question.scores, rounding))
+    graded.append(grade_batch(batch, rubric, entered, question.scores))
   }
 
   compare(graded, sections.list_sections(reviewer.participant, edit tx).sections, question.scores)
@@ -50,23 +48,19 @@ fn compare_sections(reviewer: Reviewer, edit tx: Tx, question: Question) -> Comp
 // All that a comparison knows of one student.
 data Graded { section_id: Int, grade: Percent? }
 
-fn grade_batch(
-  seats: [Seat],
-  syllabus: [Policy],
-  entered: [Marks],
-  view: View,
-  rounding: Rounding,
-) -> List<Graded> fails nothing {
+fn grade_batch(seats: [Seat], rubric: Rubric, entered: [Marks], view: View) -> List<Graded>
+    fails nothing {
   proved require entered.size == seats.size
   claim result.size == seats.size
   claim every at, seat in seats {
     result[at].section_id == seat.section_id
-      and result[at].grade == running_grade(report.sheet(syllabus, entered[at], view), rounding)
+      and result[at].grade
+        == running_grade(report.sheet(rubric.syllabus, entered[at], view), rubric.rounding)
   }
 
   List.filled_by(seats.size, at => Graded {
     section_id: seats[at].section_id,
-    grade: running_grade(report.sheet(syllabus, entered[at], view), rounding),
+    grade: running_grade(report.sheet(rubric.syllabus, entered[at], view), rubric.rounding),
   })
 }
 
@@ -90,14 +84,13 @@ fn grades_in(graded: [Graded], section_id: Int) -> List<Percent?> {
 // given.
 pub proof fn comparison_hides_unreleased_scores(
   seats: [Seat],
-  syllabus: [Policy],
+  rubric: Rubric,
   a: [Marks],
   b: [Marks],
-  rounding: Rounding,
 ) {
   require a.size == seats.size, b.size == a.size
-  require every at in 0..a.size { agree_if_released(syllabus, a[at], b[at]) }
-  claim if grade_batch(seats, syllabus, a, :released, rounding) returns first {
-    if grade_batch(seats, syllabus, b, :released, rounding) returns second { first == second }
+  require every at in 0..a.size { agree_if_released(rubric.syllabus, a[at], b[at]) }
+  claim if grade_batch(seats, rubric, a, :released) returns first {
+    if grade_batch(seats, rubric, b, :released) returns second { first == second }
   }
 }

@@ -12,7 +12,6 @@ import ./accounts { Name, Paging }
 import ./categories { Scheme }
 import ./grading/marks { Percent }
 import ./grading/scale { Scale }
-import ./grading/weighting { Rounding }
 
 pub fn add_routes(edit router: http.Router<Text>) {
   router.read("GET /courses", list_courses)
@@ -33,10 +32,6 @@ pub data Course is Json, Row {
 
 // The letters are part of the course's row, so they have no ids of their own.
 pub Course is row_ids.Searchable { skip letters }
-
-pub fn Course.rounding(self) -> Rounding {
-  if @rounds_grades { :whole_percent } else { :hundredth }
-}
 
 fn list_courses(caller: SignedIn<Text>, paging: Paging) -> Page<Course> {
   db.page<Course>(access.courses_of(caller), "id", paging.page())

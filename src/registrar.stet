@@ -5,12 +5,11 @@ import server/db { Tx }
 import server/http
 import server/verbs { Verbs }
 import ./access { Teacher }
-import ./courses
-import ./grades
 import ./grading/marks { Percent }
-import ./grading/report { Marks, Policy }
-import ./grading/scale { Letter, Scale, letter_for }
-import ./grading/weighting { Rounding, running_grade }
+import ./grading/report { Marks, Rubric }
+import ./grading/scale { Letter, letter_for }
+import ./grading/weighting { running_grade }
+import ./rubrics
 import ./scores
 import ./sections
 import ./students { Standing, Student }
@@ -44,8 +43,7 @@ fn write_list(teacher: Teacher, edit tx: Tx) -> Text {
     fail error.conflict("The course is open.", code: "course_open")
   }
 
-  course = courses.show_course(caller, edit tx)
-  syllabus = grades.load_syllabus(caller, edit tx)
+  rubric = rubrics.load(caller, edit tx)
   listed = sections.list_sections(caller, edit tx).sections
   section_names = Map.of(listed, section => (section.id.value, section.name))
   enrolled = tx.all<Student>("select * from {students.visible(caller)} student order by student_id")
@@ -58,8 +56,7 @@ fn write_list(teacher: Teacher, edit tx: Tx) -> Text {
     for at, student in batch {
       section =
         section_names.get(student.section_id) else panic("a student's section is the course's")
-      entry =
-        entry_for(student, section, syllabus, entered[at], course.letters.value, course.rounding())
+      entry = entry_for(student, section, rubric, entered[at])
       out.write_record(entry) catch _ { panic("each of an entry's fields fits in a cell") }
     }
   }
@@ -67,14 +64,8 @@ fn write_list(teacher: Teacher, edit tx: Tx) -> Text {
   out.take_text()
 }
 
-fn entry_for(
-  student: Student,
-  section: Str,
-  syllabus: [Policy],
-  entered: Marks,
-  letters: Scale,
-  rounding: Rounding,
-) -> Entry fails nothing {
+fn entry_for(student: Student, section: Str, rubric: Rubric, entered: Marks) -> Entry
+    fails nothing {
   claim result.student_id == student.student_id
     and result.name == student.name
     and result.section == section
@@ -83,7 +74,7 @@ fn entry_for(
   // The registrar is told a final grade just as the student is, and isn't told one that may change.
   claim if student.standing is :final {
     every target: Percent {
-      if report.report(syllabus, entered, :released, target, letters, rounding) returns own {
+      if report.report(Rubric { ..rubric, target }, entered, :released) returns own {
         result.grade == own.grade and result.letter == own.letter
       }
     }
@@ -92,7 +83,7 @@ fn entry_for(
   }
 
   grade = if student.standing is :final {
-    running_grade(report.sheet(syllabus, entered, :released), rounding)
+    running_grade(report.sheet(rubric.syllabus, entered, :released), rubric.rounding)
   } else {
     none
   }
@@ -102,7 +93,7 @@ fn entry_for(
     name: student.name,
     section,
     grade,
-    letter: letter_for(letters, grade),
+    letter: letter_for(rubric.letters, grade),
     standing: student.standing,
   }
 }

@@ -1,4 +1,4 @@
-// A student's grade report, from the course's syllabus and their marks.
+// A student's grade report, from the course's rubric and their marks.
 import json { Json }
 import ./category { Category, Weight, Work, counts, earned_in, possible_in }
 import ./final_exam { Outlook }
@@ -24,6 +24,9 @@ pub data Policy {
   late_penalty_per_day: Percent,
   assignments: List<Assignment>,
 }
+
+// All that a course is graded by. `target` is the grade that advice about the final aims for.
+pub data Rubric { syllabus: List<Policy>, letters: Scale, rounding: Rounding, target: Percent }
 
 // One student's marks, released or not. The field is private, so other modules need `sheet` to read
 // one.
@@ -92,20 +95,13 @@ pub proof fn sheet_hides_unreleased_scores(syllabus: [Policy], a: Marks, b: Mark
 }
 
 // Entering, changing or removing unreleased scores changes nothing in a student's report.
-pub proof fn unreleased_scores_are_hidden(
-  syllabus: [Policy],
-  a: Marks,
-  b: Marks,
-  target: Percent,
-  letters: Scale,
-  rounding: Rounding,
-) {
-  require agree_if_released(syllabus, a, b)
-  claim if report(syllabus, a, :released, target, letters, rounding) returns first {
-    if report(syllabus, b, :released, target, letters, rounding) returns second { first == second }
+pub proof fn unreleased_scores_are_hidden(rubric: Rubric, a: Marks, b: Marks) {
+  require agree_if_released(rubric.syllabus, a, b)
+  claim if report(rubric, a, :released) returns first {
+    if report(rubric, b, :released) returns second { first == second }
   }
 
-  sheet_hides_unreleased_scores(syllabus, a, b)
+  sheet_hides_unreleased_scores(rubric.syllabus, a, b)
 }
 
 // ## The report
@@ -173,24 +169,16 @@ spec fn shows_category(shown: Subtotal, policy: Policy, filled: Category) -> Boo
     }
 }
 
-spec fn shows_sheet(
-  shown: Report,
-  syllabus: [Policy],
-  filled: [Category],
-  view: View,
-  target: Percent,
-  letters: Scale,
-  rounding: Rounding,
-) -> Bool {
+spec fn shows_sheet(shown: Report, rubric: Rubric, filled: [Category], view: View) -> Bool {
   shown.scores == view
-    and shown.target == target
-    and shown.grade == running_grade(filled, rounding)
-    and shown.letter == letter_for(letters, shown.grade)
-    and shown.final_exam == final_exam.outlook(filled, target, rounding)
-    and shown.categories.size == syllabus.size
-    and filled.size == syllabus.size
-    and every at in 0..syllabus.size {
-      shows_category(shown.categories[at], syllabus[at], filled[at])
+    and shown.target == rubric.target
+    and shown.grade == running_grade(filled, rubric.rounding)
+    and shown.letter == letter_for(rubric.letters, shown.grade)
+    and shown.final_exam == final_exam.outlook(filled, rubric.target, rubric.rounding)
+    and shown.categories.size == rubric.syllabus.size
+    and filled.size == rubric.syllabus.size
+    and every at in 0..rubric.syllabus.size {
+      shows_category(shown.categories[at], rubric.syllabus[at], filled[at])
     }
 }
 
@@ -269,81 +257,53 @@ fn subtotal(policy: Policy, filled: Category) -> Subtotal {
   }
 }
 
-fn describe(
-  syllabus: [Policy],
-  filled: [Category],
-  view: View,
-  target: Percent,
-  letters: Scale,
-  rounding: Rounding,
-) -> Report {
-  proved require filled.size == syllabus.size
-  proved require every at in 0..syllabus.size {
-    filled[at].work.size == syllabus[at].assignments.size
+fn describe(rubric: Rubric, filled: [Category], view: View) -> Report {
+  proved require filled.size == rubric.syllabus.size
+  proved require every at in 0..rubric.syllabus.size {
+    filled[at].work.size == rubric.syllabus[at].assignments.size
   }
 
-  claim shows_sheet(result, syllabus, filled, view, target, letters, rounding)
+  claim shows_sheet(result, rubric, filled, view)
   claim every shown in result.categories { adds_up(shown) }
 
-  grade = running_grade(filled, rounding)
+  grade = running_grade(filled, rubric.rounding)
   Report {
     scores: view,
     grade,
-    letter: letter_for(letters, grade),
-    target,
-    final_exam: final_exam.outlook(filled, target, rounding),
-    categories: List.filled_by(syllabus.size, at => subtotal(syllabus[at], filled[at])),
+    letter: letter_for(rubric.letters, grade),
+    target: rubric.target,
+    final_exam: final_exam.outlook(filled, rubric.target, rubric.rounding),
+    categories: List.filled_by(filled.size, at => subtotal(rubric.syllabus[at], filled[at])),
   }
 }
 
 // This can't be allowed to fail, since the proof that it hides scores wouldn't cover a refusal.
-pub fn report(
-  syllabus: [Policy],
-  entered: Marks,
-  view: View,
-  target: Percent,
-  letters: Scale,
-  rounding: Rounding,
-) -> Report fails nothing {
-  claim shows_sheet(
-    result,
-    syllabus,
-    sheet(syllabus, entered, view),
-    view,
-    target,
-    letters,
-    rounding,
-  )
+pub fn report(rubric: Rubric, entered: Marks, view: View) -> Report fails nothing {
+  claim shows_sheet(result, rubric, sheet(rubric.syllabus, entered, view), view)
 
   // The lines add up to each subtotal, and the subtotals give the grade.
   claim every shown in result.categories { adds_up(shown) }
   claim every shares: [Share] {
     if shares.size == result.categories.size
         and every at, share in shares { is_read_from(share, result.categories[at]) } {
-      result.grade == grade_of(shares, rounding)
+      result.grade == grade_of(shares, rubric.rounding)
     }
   }
 
-  describe(syllabus, sheet(syllabus, entered, view), view, target, letters, rounding)
+  describe(rubric, sheet(rubric.syllabus, entered, view), view)
 }
 
 // Closing leaves each final student like this. Then every assignment has a line, and each is in the
 // totals that give the grade, unless it's excused or dropped.
-pub proof fn finished_work_all_counts(
-  syllabus: [Policy],
-  entered: Marks,
-  target: Percent,
-  letters: Scale,
-  rounding: Rounding,
-) {
-  require every policy in syllabus {
+pub proof fn finished_work_all_counts(rubric: Rubric, entered: Marks) {
+  require every policy in rubric.syllabus {
     every assignment in policy.assignments {
       assignment.is_released and entered.get(assignment.id) is not none
     }
   }
 
-  claim if report(syllabus, entered, :released, target, letters, rounding) returns shown {
-    every at, policy in syllabus {
+  claim if report(rubric, entered, :released) returns shown {
+    every at, policy in rubric.syllabus {
       every place, assignment in policy.assignments {
         line = shown.categories[at].work[place]
         entered.get(assignment.id) is some(:excused)
@@ -356,15 +316,9 @@ pub proof fn finished_work_all_counts(
 
 // Rounding changes no score, penalty, drop or subtotal. It moves a grade by half a percent at most,
 // and never takes it below a whole percent that it had reached.
-pub proof fn rounding_only_moves_the_grade(
-  syllabus: [Policy],
-  entered: Marks,
-  view: View,
-  target: Percent,
-  letters: Scale,
-) {
-  claim if report(syllabus, entered, view, target, letters, :hundredth) returns plain {
-    if report(syllabus, entered, view, target, letters, :whole_percent) returns rounded {
+pub proof fn rounding_only_moves_the_grade(rubric: Rubric, entered: Marks, view: View) {
+  claim if report(Rubric { ..rubric, rounding: :hundredth }, entered, view) returns plain {
+    if report(Rubric { ..rubric, rounding: :whole_percent }, entered, view) returns rounded {
       rounded.categories == plain.categories and match (plain.grade, rounded.grade) {
         (some(before), some(after)) => before.units - 50 < after.units <= before.units + 50
           and after.units / 100 >= before.units / 100

@@ -5,32 +5,25 @@ fn task(id: Int, is_released: Bool, is_final: Bool = false) -> Assignment {
   Assignment { id, title: "Task {id}", points_possible: 10, is_final, is_released }
 }
 
-fn one_category(assignments: List<Assignment>) -> List<Policy> {
-  [
-    Policy {
-      id: 1,
-      name: "All",
-      weight: 100,
-      drops_one: true,
-      more_to_come: false,
-      late_penalty_per_day: 10,
-      assignments,
-    },
-  ]
+fn one_category(assignments: List<Assignment>, target: Percent) -> Rubric {
+  policy = Policy {
+    id: 1,
+    name: "All",
+    weight: 100,
+    drops_one: true,
+    more_to_come: false,
+    late_penalty_per_day: 10,
+    assignments,
+  }
+
+  Rubric { syllabus: [policy], letters: scale.usual, rounding: :hundredth, target }
 }
 
 fn graded(points: Points) -> Mark { :graded(OnTime { points }) }
 
 test "a report shows each score, what it earned and whether it was dropped" {
   entered = Marks(Map.of_pairs([(1, Mark.missing), (2, :late(Late { points: 9, days_late: 2 }))]))
-  shown = report(
-    one_category([task(1, true), task(2, true)]),
-    entered,
-    :released,
-    60,
-    scale.usual,
-    :hundredth,
-  )
+  shown = report(one_category([task(1, true), task(2, true)], target: 60), entered, :released)
   expect json.encode(shown)
     == concat([
       `{"scores":"released","grade":70.00,"letter":"C","target":60.00,`,
@@ -44,14 +37,15 @@ test "a report shows each score, what it earned and whether it was dropped" {
 }
 
 test "an unreleased score doesn't take the drop, or show that the final has been marked" {
-  syllabus = one_category([task(1, true), task(2, true), task(3, false), task(4, false, true)])
+  work: List<Assignment> = [task(1, true), task(2, true), task(3, false), task(4, false, true)]
+  rubric = one_category(work, target: 90)
   entered = Marks(Map.of_pairs([(1, graded(6)), (2, graded(8)), (3, graded(0)), (4, graded(7))]))
 
-  students = report(syllabus, entered, :released, 90, scale.usual, :hundredth)
+  students = report(rubric, entered, :released)
   expect students.grade?.text() == "80.00" and students.categories[0].work[0].is_dropped
   expect students.final_exam is :estimate(estimate) and estimate.points == 10
 
-  teachers = report(syllabus, entered, :all, 90, scale.usual, :hundredth)
+  teachers = report(rubric, entered, :all)
   expect teachers.grade?.text() == "70.00" and teachers.categories[0].work[2].is_dropped
   expect teachers.final_exam == :already_marked
 }
