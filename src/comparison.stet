@@ -5,12 +5,12 @@ import server/db { Tx }
 import server/http
 import server/verbs { Verbs }
 import ./access { Reviewer }
+import ./batches
 import ./grading/distribution { Distribution, summarize }
 import ./grading/marks { Percent }
 import ./grading/report { Marks, Rubric, View, agree_if_released }
 import ./grading/weighting { running_grade }
 import ./rubrics
-import ./scores
 import ./sections { Section }
 import ./whole_course
 
@@ -37,10 +37,9 @@ fn compare_sections(reviewer: Reviewer, edit tx: Tx, question: Question) -> Comp
   rubric = rubrics.load(reviewer.participant, edit tx)
   seats = tx.all<Seat>("select * from {reviewer.enrollments()} order by student_id")
   var graded = List<Graded>()
-  for batch in seats.chunks(whole_course.students_per_batch) {
-    entered = scores.marks_of(batch.map(seat => seat.student_id), rows, edit tx)
+  batches.for_each(seats, seat => seat.student_id, rows, edit tx, (batch, entered) => {
     graded.append(grade_batch(batch, rubric, entered, question.scores))
-  }
+  })
 
   compare(graded, sections.list_sections(reviewer.participant, edit tx).sections, question.scores)
 }

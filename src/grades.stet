@@ -8,6 +8,7 @@ import server/http
 import server/verbs { Verbs }
 import ./access { Participant }
 import ./accounts { Paging }
+import ./batches
 import ./grading/final_exam { Outlook }
 import ./grading/marks { Percent }
 import ./grading/report { Marks, Report, Rubric, View, agree_if_released }
@@ -17,13 +18,9 @@ import ./rubrics
 import ./scores
 import ./students { InSection, Standing, Student }
 
-// A hundred students' grades take up to 0.2 s in the largest course, which is too near the usual
-// limit of 250 ms.
-pub const cpu_for_many = 2s
-
 pub fn add_routes(edit router: http.Router<Text>) {
   router.with(
-    http.Options { cpu: cpu_for_many },
+    http.Options { cpu: batches.cpu_limit },
     group => group.query("GET /courses/:course/grades", list_grades),
   )
   router.query("GET /courses/:course/grades/:student", show_grade)

@@ -5,12 +5,12 @@ import server/db { Tx }
 import server/http
 import server/verbs { Verbs }
 import ./access { Teacher }
+import ./batches
 import ./grading/marks { Percent }
 import ./grading/report { Marks, Rubric }
 import ./grading/scale { Letter, letter_for }
 import ./grading/weighting { running_grade }
 import ./rubrics
-import ./scores
 import ./sections
 import ./students { Standing, Student }
 import ./whole_course
@@ -43,6 +43,7 @@ fn write_list(teacher: Teacher, edit tx: Tx) -> Text {
     fail error.conflict("The course is open.", code: "course_open")
   }
 
+  rows = caller.scores()
   rubric = rubrics.load(caller, edit tx)
   listed = sections.list_sections(caller, edit tx).sections
   section_names = Map.of(listed, section => (section.id.value, section.name))
@@ -51,15 +52,14 @@ fn write_list(teacher: Teacher, edit tx: Tx) -> Text {
   // `for_people` would change a name or a letter that looks like a formula.
   var out = csv.Writer.for_programs(',')
   out.write_header<Entry>()
-  for batch in enrolled.chunks(whole_course.students_per_batch) {
-    entered = scores.marks_of(batch.map(student => student.student_id), caller.scores(), edit tx)
+  batches.for_each(enrolled, each => each.student_id, rows, edit tx, (batch, entered) => {
     for at, student in batch {
       section =
         section_names.get(student.section_id) else panic("a student's section is the course's")
       entry = entry_for(student, section, rubric, entered[at])
       out.write_record(entry) catch _ { panic("each of an entry's fields fits in a cell") }
     }
-  }
+  })
 
   out.take_text()
 }

@@ -2,19 +2,15 @@
 import error
 import server/http
 import server/slots
-import ./grades
+import ./batches
 
-// A large course's scores are read in batches, so that they're never all in memory, and other
-// requests get their turns in between.
-pub const students_per_batch = 100
-
-// That still keeps a connection to the database for seconds. So only a few run at once, and the
+// Such a request keeps a connection to the database for seconds. So only a few run at once, and the
 // others wait without one. One person's can't take every turn.
 const max_running = 4
 const longest_wait = 30s
 
 // With a time limit, the CPU limit applies to each batch of students, and not to their total.
-pub const options = http.Options { time_limit: 2 * longest_wait, cpu: grades.cpu_for_many }
+pub const options = http.Options { time_limit: 2 * longest_wait, cpu: batches.cpu_limit }
 
 pub fn in_turn<R: Owned>(work: fn() -> R fails error.Error) -> R {
   slots.run_when_free(
