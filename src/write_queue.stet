@@ -1,12 +1,11 @@
 // A write that waits for its course's lock keeps a connection to the database, and a closing can
 // hold that lock for a minute. So only a few of a course's writes run at once, and the others wait
-// here.
+// for a turn.
 import error
 import server/http
-import server/slots
+import ./turns
 
 const max_running = 6
-const longest_wait = 30s
 
 pub data ByCourse { max_body: Size }
 
@@ -21,15 +20,13 @@ pub ByCourse is http.Order<Text> {
     // The body comes first, or anyone could keep a course's turns by sending theirs slowly.
     arrived.require_caller()
     arrived.read_body(steps, @max_body) catch error.Error { status: 413, .. } {
-      return arrived.run(steps, route)  // It has other refusals to try first.
+      // Someone who may not make this write has to get 403 or 404, and not 413, and only the route
+      // can tell. So it's run now, and gives the 413 itself when it comes to read the body. Taking
+      // a turn would only delay the refusal. A route that reads no body goes ahead without one.
+      return arrived.run(steps, route)
     }
 
-    slots.run_when_free(
-      "writes to {id}",
-      () => max_running,
-      longest_wait,
-      () => arrived.run(steps, route),
-    ) else fail error.with_retry_after(error.unavailable(code: "busy"), 10s)
+    turns.run_in_turn("writes to {id}", max_running, () => arrived.run(steps, route))
   }
 }
 
