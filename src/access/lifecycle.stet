@@ -26,6 +26,9 @@ pub fn create_course(
 // package.stet keeps this to the module that checks whether a course is ready.
 pub fn Teacher.set_closed(self, edit tx: Tx, incomplete: [Int]) {
   tx.must_change("update {Courses.rows()} set is_closed = true where id = {@course_id()}")
+
+  // This writes only the rows whose flag disagrees with the list, which flipping it puts right.
+  // Setting every student's would rewrite up to 5,000 rows, though few of them change.
   tx.execute("""
     update {Enrollments.rows()} set is_incomplete = not is_incomplete
     where course_id = {@course_id()} and is_incomplete <> (student_id = any({incomplete}))

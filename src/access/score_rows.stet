@@ -12,6 +12,9 @@ fn Participant.of_their_students(self) -> sql.Where<Scores> {
   "student_id in (select enrollment.student_id from {@enrollments()})"
 }
 
+// This leaves out the `is true` that the top of access.stet calls for. A statement that changes or
+// removes a score names its student, so a join looks up one enrollment, where `is true` would read
+// all of the course's. To read many scores, use `Participant.scores`.
 fn Participant.changeable_scores(self) -> sql.Writable<Scores, sql.Everyone> {
   rows = Scores.rows().restrict_to("course_id = {@course_id} and {@of_their_students()}")
   if not @is_closed { return rows }
