@@ -22,15 +22,18 @@ pub fn add_routes(edit router: http.Router<Text>) {
 
 // ## What stands in the way
 
-data Unmarked is Json { assignment_id: Int, students: Int }
+// An assignment, and how many students have no score on it.
+data Gap is Json { assignment_id: Int, students: Int }
 
-data Closing is Json {
+data Closing {
   is_closed: Bool,
   incomplete: List<Int>,
   open_categories: List<Int>,
   unreleased: List<Int>,
-  unmarked: List<Unmarked>,
+  gaps: List<Gap>,
 }
+
+Closing is Json { gaps as "unmarked" }
 
 fn show_closing(teacher: Teacher, edit tx: Tx) -> Closing {
   caller = teacher.participant
@@ -39,7 +42,7 @@ fn show_closing(teacher: Teacher, edit tx: Tx) -> Closing {
     incomplete: given_more_time(caller, edit tx),
     open_categories: open_categories(caller, edit tx),
     unreleased: unreleased(caller, edit tx),
-    unmarked: unmarked(caller, edit tx, caller.enrollments()),
+    gaps: find_gaps(caller, edit tx, caller.enrollments()),
   }
 }
 
@@ -63,28 +66,30 @@ fn unreleased(caller: Participant, edit tx: Tx) -> List<Int> {
   tx.all<Int>("select id from {caller.assignments()} where not is_released order by id")
 }
 
-data Marked is Row { assignment_id: Int, students: Int }
+data ScoreCount is Row { assignment_id: Int, students: Int }
 
 // The counts are matched up here, since a join might count the scores again for each assignment.
-fn unmarked(caller: Participant, edit tx: Tx, due: sql.Rows<Enrollments>) -> List<Unmarked> {
+fn find_gaps(caller: Participant, edit tx: Tx, due: sql.Rows<Enrollments>) -> List<Gap> {
   enrolled = row.required(tx.one<Int>("select count(*) from {due}"))
-  counts = tx.all<Marked>("""
+  counts = tx.all<ScoreCount>("""
     select assignment_id, count(*) as students from {caller.scores()}
     where (student_id in (select enrollment.student_id from {due})) is true group by assignment_id
     """)
 
-  marked = Map.of(counts, each => (each.assignment_id, each.students))
+  scored = Map.of(counts, each => (each.assignment_id, each.students))
   tx.all<Int>("select id from {caller.assignments()} order by id")
-    .map(id => Unmarked { assignment_id: id, students: enrolled - (marked.get(id) else 0) })
+    .map(id => Gap { assignment_id: id, students: enrolled - (scored.get(id) else 0) })
     .filter(each => each.students > 0)
 }
 
 // ## Closing and reopening
 
-type ForUnmarked = | missing
+// What may be recorded in place of a score that was never entered.
+type Filler = | missing
 
 // `incomplete` may be left out, which isn't the same as an empty list, but it may not be null.
-data Wanted is Json { incomplete: List<Int>?? = none, unmarked: ForUnmarked? = none }
+data Wanted { incomplete: List<Int>?? = none, fill_gaps_with: Filler? = none }
+Wanted is Json { fill_gaps_with as "unmarked" }
 
 // The teacher has the course's lock alone, so any other write to it either has committed already,
 // or waits and then finds it closed.
@@ -104,9 +109,9 @@ fn close(teacher: Teacher, edit tx: Tx, wanted: Wanted) {
     check_extra_time_is_over(caller, edit tx)
   }
 
-  gaps = unmarked(caller, edit tx, caller.enrollments().where("student_id <> all({incomplete})"))
+  gaps = find_gaps(caller, edit tx, caller.enrollments().where("student_id <> all({incomplete})"))
   if not gaps.is_empty() {
-    if wanted.unmarked is none {
+    if wanted.fill_gaps_with is none {
       fail error.conflict("Some work has no score.", code: "not_ready")
     }
 
@@ -131,7 +136,7 @@ fn check_incomplete(caller: Participant, edit tx: Tx, ids: [Int]) {
 // A teacher who reopened the course to correct one grade may have forgotten these students.
 fn check_extra_time_is_over(caller: Participant, edit tx: Tx) {
   if given_more_time(caller, edit tx).is_empty() { return }
-  if not unmarked(caller, edit tx, caller.enrollments().where("is_incomplete")).is_empty() {
+  if not find_gaps(caller, edit tx, caller.enrollments().where("is_incomplete")).is_empty() {
     fail error.conflict(
       "A student who was given more time has work with no score. Say who is still incomplete.",
       code: "not_ready",

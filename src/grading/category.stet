@@ -22,8 +22,8 @@ pub data Category {
 // Points earned out of points possible, in hundredths of a point.
 pub data Tally { earned: Int, possible: Int } where 0 <= earned <= possible
 
-// `dropped` is a position in the category's work.
-pub data Standing { tally: Tally, dropped: Size? }
+// The points that count once any score has been dropped, and that score's position in the work.
+pub data AfterDrop { tally: Tally, dropped: Size? }
 
 // ## The rules, for claims
 
@@ -78,13 +78,13 @@ pub spec fn is_at_least(tally: Tally, earned: Int, possible: Int) -> Bool {
 }
 
 // Dropping the work at `at` isn't allowed, would help less, or ties with a drop that's no later.
-spec fn is_preferred(standing: Standing, category: Category, at: Int) -> Bool {
+spec fn is_preferred(counted: AfterDrop, category: Category, at: Int) -> Bool {
   work = category.work[at]
-  lead = standing.tally.earned * possible_without(category, work)
-    - earned_without(category, work) * standing.tally.possible
+  lead = counted.tally.earned * possible_without(category, work)
+    - earned_without(category, work) * counted.tally.possible
   not may_drop(category, work)
     or lead > 0
-    or (lead == 0 and standing.dropped is some(chosen) and chosen <= at)
+    or (lead == 0 and counted.dropped is some(chosen) and chosen <= at)
 }
 
 // ## The arithmetic
@@ -117,7 +117,7 @@ fn Category.total(self) -> Tally {
 
 // Tries each score's removal, since with different points possible the best one to drop may have
 // neither the fewest points nor the lowest percentage. A tie drops the earliest.
-pub fn Category.standing(self) -> Standing {
+pub fn Category.after_drop(self) -> AfterDrop {
   // The tally is all of the work that counts, but for the one score that's dropped.
   claim match result.dropped {
     none => result.tally.earned == all_earned(self) and result.tally.possible == all_possible(self)
@@ -142,7 +142,7 @@ pub fn Category.standing(self) -> Standing {
   claim (result.tally.possible > 0) == (all_possible(self) > 0)
 
   total = @total()
-  var best = Standing { tally: total, dropped: none }
+  var best = AfterDrop { tally: total, dropped: none }
   if not @drops_one { return best }
 
   for at, work in @work {
@@ -158,7 +158,7 @@ pub fn Category.standing(self) -> Standing {
     }
 
     if rest.beats(best.tally) or (best.dropped is none and not best.tally.beats(rest)) {
-      best = Standing { tally: rest, dropped: at }
+      best = AfterDrop { tally: rest, dropped: at }
     }
   }
 

@@ -1,12 +1,12 @@
 import ./marks { Late }
 import ./samples { as_final, dropping, keeping, marked, scored }
 
-fn dropped_from(work: List<Work>) -> Size? { dropping(work).standing().dropped }
+fn dropped_from(work: List<Work>) -> Size? { dropping(work).after_drop().dropped }
 
 test "the dropped score needn't have the lowest percentage or the fewest points" {
   // Without the 0/10 it's 80%, and without the 60/100 it's 90.9%.
-  standing = dropping([scored(0, 10), scored(60, 100), scored(100, 100)]).standing()
-  expect standing == Standing { tally: Tally { earned: 10_000, possible: 11_000 }, dropped: 1 }
+  counted = dropping([scored(0, 10), scored(60, 100), scored(100, 100)]).after_drop()
+  expect counted == AfterDrop { tally: Tally { earned: 10_000, possible: 11_000 }, dropped: 1 }
 }
 
 test "nor need it have lost the most points" {
@@ -21,7 +21,7 @@ test "a late score is judged after its penalty, and missing work is a zero" {
 
 test "excused and unmarked work counts for nothing, and doesn't use up the drop" {
   work: List<Work> = [marked(:excused, 50), marked(none, 50), scored(4, 10), scored(8, 10)]
-  expect keeping(work).standing().tally == Tally { earned: 1200, possible: 2000 }
+  expect keeping(work).after_drop().tally == Tally { earned: 1200, possible: 2000 }
   expect dropped_from(work) == 2
 }
 

@@ -62,11 +62,11 @@ proof fn ratio_never_falls(a: Int, b: Int, c: Int, d: Int, e: Int, f: Int) {
 
 pub proof fn category_never_falls(worse: Category, better: Category) {
   require dominates(better, worse)
-  claim is_no_worse(better.standing().tally, worse.standing().tally)
+  claim is_no_worse(better.after_drop().tally, worse.after_drop().tally)
 
   gains_add_up(worse, better, worse.work.size)
-  spec before = worse.standing()
-  spec after = better.standing().tally
+  spec before = worse.after_drop()
+  spec after = better.after_drop().tally
   spec earned = category.all_earned(better)
   spec possible = category.all_possible(better)
   match before.dropped {
@@ -182,8 +182,9 @@ pub proof fn grade_never_falls(worse: [Category], better: [Category], rounding: 
   }
 
   prove every at in 0..worse.size {
-    is_no_worse(better[at].standing().tally, worse[at].standing().tally)
-      and (better[at].standing().tally.possible > 0) == (worse[at].standing().tally.possible > 0)
+    is_no_worse(better[at].after_drop().tally, worse[at].after_drop().tally)
+      and (better[at].after_drop().tally.possible > 0)
+        == (worse[at].after_drop().tally.possible > 0)
   } by {
     category_never_falls(worse[at], better[at])
   }

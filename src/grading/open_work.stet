@@ -90,8 +90,8 @@ pub fn grade_at(categories: [Category], extreme: Extreme, rounding: Rounding) ->
 proof fn category_is_between(now: Category, later: Category, worst: Category, best: Category) {
   require category_may_become(now, later)
   require is_finished_at(now, worst, :zero), is_finished_at(now, best, :full_marks)
-  claim is_no_worse(later.standing().tally, worst.standing().tally)
-  claim is_no_worse(best.standing().tally, later.standing().tally)
+  claim is_no_worse(later.after_drop().tally, worst.after_drop().tally)
+  claim is_no_worse(best.after_drop().tally, later.after_drop().tally)
 
   if not may_grow(now) {
     fairness.category_never_falls(worst, later)
@@ -113,13 +113,13 @@ pub proof fn grade_is_between(now: [Category], ending: [Category], rounding: Rou
   worst = finish(now, :zero)
   best = finish(now, :full_marks)
   prove every at in 0..now.size {
-    is_no_worse(ending[at].standing().tally, worst[at].standing().tally)
+    is_no_worse(ending[at].after_drop().tally, worst[at].after_drop().tally)
   } by {
     category_is_between(now[at], ending[at], worst[at], best[at])
   }
 
   prove every at in 0..now.size {
-    is_no_worse(best[at].standing().tally, ending[at].standing().tally)
+    is_no_worse(best[at].after_drop().tally, ending[at].after_drop().tally)
   } by {
     category_is_between(now[at], ending[at], worst[at], best[at])
   }

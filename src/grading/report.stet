@@ -154,18 +154,18 @@ spec fn shows_work(line: Line, work: Work, title: Text, penalty_per_day: Percent
 }
 
 spec fn shows_category(shown: Subtotal, policy: Policy, filled: Category) -> Bool {
-  standing = filled.standing()
+  counted = filled.after_drop()
   shown.category_id == policy.id
     and shown.name == policy.name
     and shown.weight == policy.weight
-    and shown.earned.units == standing.tally.earned
-    and shown.possible.units == standing.tally.possible
+    and shown.earned.units == counted.tally.earned
+    and shown.possible.units == counted.tally.possible
     and is_percentage(shown.percent, shown.earned.units, shown.possible.units)
     and shown.work.size == policy.assignments.size
     and shown.work.size == filled.work.size
     and every at, line in shown.work {
       shows_work(line, filled.work[at], policy.assignments[at].title, filled.late_penalty_per_day)
-        and line.is_dropped == (standing.dropped == at)
+        and line.is_dropped == (counted.dropped == at)
     }
 }
 
@@ -209,7 +209,7 @@ proof fn first_lines_add_up(shown: Subtotal, policy: Policy, filled: Category, s
   spec earned = filled.work[..size].sum(work => earned_in(work, penalty))
   spec possible = filled.work[..size].sum(work => possible_in(work))
   spec lines = shown.work[..size]
-  claim if filled.standing().dropped is some(at) and at < size {
+  claim if filled.after_drop().dropped is some(at) and at < size {
     lines.sum(line => earned_on(line)) == earned - earned_in(filled.work[at], penalty)
       and lines.sum(line => possible_on(line)) == possible - possible_in(filled.work[at])
   } else {
@@ -233,7 +233,7 @@ fn subtotal(policy: Policy, filled: Category) -> Subtotal {
   claim shows_category(result, policy, filled)
   claim adds_up(result) by { first_lines_add_up(result, policy, filled, filled.work.size) }
 
-  standing = filled.standing()
+  counted = filled.after_drop()
   var lines = List<Line>()
   for at, work in filled.work {
     lines.push(Line {
@@ -242,7 +242,7 @@ fn subtotal(policy: Policy, filled: Category) -> Subtotal {
       points_possible: work.possible,
       score: work.mark,
       earned: work.earned(filled.late_penalty_per_day),
-      is_dropped: standing.dropped == at,
+      is_dropped: counted.dropped == at,
     })
   }
 
@@ -250,9 +250,9 @@ fn subtotal(policy: Policy, filled: Category) -> Subtotal {
     category_id: policy.id,
     name: policy.name,
     weight: policy.weight,
-    earned: Hundredths.units(standing.tally.earned),
-    possible: Hundredths.units(standing.tally.possible),
-    percent: weighting.percentage(standing.tally),
+    earned: Hundredths.units(counted.tally.earned),
+    possible: Hundredths.units(counted.tally.possible),
+    percent: weighting.percentage(counted.tally),
     work: lines,
   }
 }

@@ -92,10 +92,10 @@ pub fn shares_of(categories: [Category]) -> List<Share> {
   claim result.size == categories.size
   claim every at in 0..categories.size {
     result[at].weight == categories[at].weight
-      and result[at].tally == categories[at].standing().tally
+      and result[at].tally == categories[at].after_drop().tally
   }
 
-  categories.map(each => Share { weight: each.weight, tally: each.standing().tally })
+  categories.map(each => Share { weight: each.weight, tally: each.after_drop().tally })
 }
 
 // Returns none while none of the student's work counts.
