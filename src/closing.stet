@@ -87,39 +87,45 @@ fn find_gaps(caller: Participant, edit tx: Tx, due: sql.Rows<Enrollments>) -> Li
 // What may be recorded in place of a score that was never entered.
 type Filler = | missing
 
-// `incomplete` may be left out, which isn't the same as an empty list, but it may not be null.
 data Wanted { incomplete: List<Int>?? = none, fill_gaps_with: Filler? = none }
 Wanted is Json { fill_gaps_with as "unmarked" }
+
+// Returns none if `incomplete` was left out, and refuses a null. `null_is_none`, which does that
+// for a category's settings, would change which fault is named in a body that has two.
+fn Wanted.listed(self) -> List<Int>? { error.check_field("incomplete", try @incomplete, "is null") }
 
 // The teacher has the course's lock alone, so any other write to it either has committed already,
 // or waits and then finds it closed.
 fn close(teacher: Teacher, edit tx: Tx, wanted: Wanted) {
-  caller = teacher.participant
-  incomplete = error.check_field("incomplete", wanted.incomplete else some([]), "is null")
+  plan = plan_closing(teacher.participant, edit tx, wanted)
+  record_missing(teacher, edit tx, plan)
+  teacher.set_closed(edit tx, plan.incomplete)
+}
+
+fn reopen(teacher: Teacher, edit tx: Tx) { teacher.set_open(edit tx) }
+
+// ## Whether it may close
+
+// Who gets more time, and the gaps in everyone else's scores, which will be recorded as missing.
+data Plan { incomplete: List<Int>, gaps: List<Gap> }
+
+// Makes every check, in the order of their refusals, and writes nothing.
+fn plan_closing(caller: Participant, edit tx: Tx, wanted: Wanted) -> Plan {
+  listed = wanted.listed()
+  incomplete = listed else []
   check_incomplete(caller, edit tx, incomplete)
-  if not open_categories(caller, edit tx).is_empty() {
-    fail error.conflict("A category is empty, or has more to come.", code: "not_ready")
-  }
-
-  if not unreleased(caller, edit tx).is_empty() {
-    fail error.conflict("An assignment hasn't been released.", code: "not_ready")
-  }
-
-  if wanted.incomplete is none and not caller.is_closed {
-    check_extra_time_is_over(caller, edit tx)
-  }
+  check_all_set_and_released(caller, edit tx)
+  check_nobody_is_forgotten(caller, edit tx, listed)
 
   gaps = find_gaps(caller, edit tx, caller.enrollments().where("student_id <> all({incomplete})"))
-  if not gaps.is_empty() {
-    if wanted.fill_gaps_with is none {
-      fail error.conflict("Some work has no score.", code: "not_ready")
-    }
-
-    record_missing(teacher, edit tx, gaps.map(gap => gap.assignment_id), but_for: incomplete)
+  if not gaps.is_empty() and wanted.fill_gaps_with is none {
+    fail not_ready("Some work has no score.")
   }
 
-  teacher.set_closed(edit tx, incomplete)
+  Plan { incomplete, gaps }
 }
+
+fn not_ready(why: error.Sentence) -> error.Error { error.conflict(why, code: "not_ready") }
 
 fn check_incomplete(caller: Participant, edit tx: Tx, ids: [Int]) {
   standings = tx.all<Standing>(
@@ -133,19 +139,36 @@ fn check_incomplete(caller: Participant, edit tx: Tx, ids: [Int]) {
   if standings.has(:final) { fail access.course_closed() }
 }
 
-// A teacher who reopened the course to correct one grade may have forgotten these students.
-fn check_extra_time_is_over(caller: Participant, edit tx: Tx) {
+fn check_all_set_and_released(caller: Participant, edit tx: Tx) {
+  if not open_categories(caller, edit tx).is_empty() {
+    fail not_ready("A category is empty, or has more to come.")
+  }
+
+  if not unreleased(caller, edit tx).is_empty() {
+    fail not_ready("An assignment hasn't been released.")
+  }
+}
+
+// A teacher who reopened the course to correct one grade may have forgotten who was given more
+// time. So while any of those students lacks a score, the closing has to say who is still
+// incomplete.
+fn check_nobody_is_forgotten(caller: Participant, edit tx: Tx, listed: List<Int>?) {
+  if caller.is_closed or listed is not none { return }
   if given_more_time(caller, edit tx).is_empty() { return }
   if not find_gaps(caller, edit tx, caller.enrollments().where("is_incomplete")).is_empty() {
-    fail error.conflict(
-      "A student who was given more time has work with no score. Say who is still incomplete.",
-      code: "not_ready",
+    fail not_ready(
+      "A student who was given more time has work with no score. Say who is still incomplete."
     )
   }
 }
 
+// ## Filling the gaps
+
 // `except` reads the scores once, where `not exists` might read them for each gap.
-fn record_missing(teacher: Teacher, edit tx: Tx, assignment_ids: [Int], but_for: [Int]) {
+fn record_missing(teacher: Teacher, edit tx: Tx, plan: Plan) {
+  if plan.gaps.is_empty() { return }
+
+  assignment_ids = plan.gaps.map(gap => gap.assignment_id)
   caller = teacher.participant
   tx.execute("""
     insert into {teacher.scores()} (course_id, assignment_id, points_possible, student_id, status)
@@ -153,12 +176,10 @@ fn record_missing(teacher: Teacher, edit tx: Tx, assignment_ids: [Int], but_for:
     from (
       select assignment.id, assignment.points_possible, enrollment.student_id
       from {caller.assignments()} cross join {caller.enrollments()}
-      where assignment.id = any({assignment_ids}) and enrollment.student_id <> all({but_for})
+      where assignment.id = any({assignment_ids}) and enrollment.student_id <> all({plan.incomplete})
       except
       select score.assignment_id, score.points_possible, score.student_id from {caller.scores()}
       where score.assignment_id = any({assignment_ids})
     ) gap order by gap.id, gap.student_id
     """)
 }
-
-fn reopen(teacher: Teacher, edit tx: Tx) { teacher.set_open(edit tx) }

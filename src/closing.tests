@@ -78,6 +78,15 @@ test "a course that isn't ready stays just as it was" {
   })
 }
 
+test "a null list of incomplete students is only named once the rest of the body has been read" {
+  with_server(() => {
+    class = open_class()
+    expect class.close(`{"incomplete":null}`).text_at("error") == "incomplete: is null"
+    expect class.close(`{"incomplete":null,"unmarked":"zero"}`).text_at("field") == "unmarked"
+    expect class.close(`{"incomplete":3,"unmarked":"zero"}`).text_at("field") == "incomplete"
+  })
+}
+
 test "closing makes unmarked work missing, but for students who get more time" {
   with_server(() => {
     class = closed_class()
