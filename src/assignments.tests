@@ -2,8 +2,7 @@ import keys
 import tasks
 import server/scenarios
 import ./essay_class { essay_class }
-import ./school { assignment_body, database_refuses, open_course, with_server }
-import ./small_class { is_conflict }
+import ./school { assignment_body, database_refuses, is_conflict, open_course, with_server }
 
 with scenarios
 with keys.Keys, KeyChecks = school.test_keys()

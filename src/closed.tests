@@ -2,8 +2,8 @@
 import keys
 import tasks
 import server/scenarios { Reply }
-import ./school { assignment_body, graded, with_server }
-import ./small_class { Class, as_missing, closed_class, is_conflict, more_time_for, open_class }
+import ./school { assignment_body, graded, is_conflict, with_server }
+import ./small_class { Class, as_missing, closed_class, more_time_for, open_class }
 
 with scenarios
 with keys.Keys, KeyChecks = school.test_keys()

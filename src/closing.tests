@@ -2,8 +2,8 @@ import keys
 import server/scenarios { kill, start }
 import server/test_db
 import ./essay_class { essay_class }
-import ./school { graded, with_server }
-import ./small_class { as_missing, closed_class, is_conflict, more_time_for, open_class }
+import ./school { graded, is_conflict, with_server }
+import ./small_class { as_missing, closed_class, more_time_for, open_class }
 
 with scenarios
 with keys.Keys, KeyChecks = school.test_keys()

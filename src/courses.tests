@@ -4,7 +4,7 @@ import server/scenarios { Reply }
 import server/test_db
 import ./database
 import ./main
-import ./school { open_course, add_person, course_body, database_refuses, with_server }
+import ./school { add_person, course_body, database_refuses, items_in, open_course, with_server }
 
 with scenarios
 with Keys, keys.KeyChecks = school.test_keys()
@@ -70,10 +70,7 @@ test "categories are changed, added and removed together" {
 }
 
 fn more_to_come_in(listed: Reply) -> List<Text> {
-  List.filled_by(
-    listed.int_at("categories.size"),
-    at => listed.json_at("categories.{at}.more_to_come"),
-  )
+  items_in(listed, "categories").map(each => each.json_at("more_to_come"))
 }
 
 test "a teacher says which categories have more to come, and a new one that doesn't say has none" {

@@ -2,7 +2,7 @@
 import json
 import keys
 import server/scenarios
-import ./school { Course, Person, excused, graded, missing, open_course, with_server }
+import ./school { Course, Person, excused, graded, items_in, missing, open_course, with_server }
 
 with scenarios
 with keys.Keys, KeyChecks = school.test_keys()
@@ -73,10 +73,10 @@ fn Term.grade(self) -> Text {
 // Sam's report has to agree with his row in the teacher's list.
 fn Term.outlook(self, reader: Person, query: Str) -> Text {
   reported = reader.client.get("{@course.path}/grades/{@sam.id}{query}").json_at("final_exam")
-  listed = @course.tess.client.get("{@course.path}/grades{query}")
-  ids = List.filled_by(listed.int_at("items.size"), at => listed.int_at("items.{at}.student_id"))
-  row = ids.find(@sam.id) else panic("Sam is enrolled")
-  expect listed.json_at("items.{row}.final_exam") == reported
+  listed = items_in(@course.tess.client.get("{@course.path}/grades{query}"))
+  row = listed.first_where(each => each.int_at("student_id") == @sam.id)
+    else panic("Sam is enrolled")
+  expect row.json_at("final_exam") == reported
   reported
 }
 

@@ -1,8 +1,10 @@
 // A teacher can't shut the department's head out of their course.
 import keys
 import tasks
-import server/scenarios { Reply }
-import ./school { Course, Person, add_person, database_refuses, open_course, with_server }
+import server/scenarios
+import ./school {
+  Course, Person, add_person, database_refuses, is_conflict, open_course, with_server,
+}
 
 with scenarios
 with keys.Keys, KeyChecks = school.test_keys()
@@ -11,17 +13,13 @@ fn compares(person: Person, course: Course) -> Int {
   person.client.get("{course.path}/distribution").status()
 }
 
-fn is_refused_as_head(reply: Reply) -> Bool {
-  reply.status() == 409 and reply.text_at("code") == "heads_department"
-}
-
 test "a teacher can't enroll their own department's head, but may enroll another's" {
   with_server(() => {
     (math, physics) = (open_course("Math"), open_course("Physics"))
     (monday, omar) = (math.open_section("Monday"), physics.hana)
     refusal = math.place(math.hana, monday)
     expect compares(math.hana, math) == 200
-    expect is_refused_as_head(refusal)
+    expect is_conflict(refusal, "heads_department")
     expect math.tess.client.get("{math.path}/students").int_at("items.size") == 0
 
     expect math.place(omar, monday).status() == 204
@@ -42,7 +40,7 @@ test "a student who's made head stays a student, and once withdrawn can't be enr
     expect sam.client.get("{course.path}/students").int_at("items.0.section_id") == friday.id
     expect course.withdraw(sam).status() == 204
     expect compares(sam, course) == 200
-    expect is_refused_as_head(course.place(sam, monday))
+    expect is_conflict(course.place(sam, monday), "heads_department")
 
     course.name_head(course.hana.id)
     expect course.place(sam, monday).status() == 204
@@ -95,7 +93,7 @@ test "someone who's enrolled and made head at once is a student just if the teac
     )
 
     expect (placed.status() == 204 and compares(sam, course) == 403)
-      or (is_refused_as_head(placed) and compares(sam, course) == 200)
+      or (is_conflict(placed, "heads_department") and compares(sam, course) == 200)
   })
 }
 

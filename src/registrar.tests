@@ -1,7 +1,7 @@
 import keys
 import server/scenarios { kill, start }
-import ./school { excused, graded, with_server }
-import ./small_class { as_missing, closed_class, is_conflict, open_class }
+import ./school { excused, graded, is_conflict, with_server }
+import ./small_class { as_missing, closed_class, open_class }
 
 with scenarios
 with keys.Keys, KeyChecks = school.test_keys()

@@ -3,8 +3,8 @@ import json
 import keys
 import server/scenarios { Reply, kill, start }
 import ./essay_class { essay_class }
-import ./school { Person, graded, with_server }
-import ./small_class { Class, as_missing, is_conflict, marked_class, more_time_for }
+import ./school { Person, graded, is_conflict, with_server }
+import ./small_class { Class, as_missing, marked_class, more_time_for }
 
 with scenarios
 with keys.Keys, KeyChecks = school.test_keys()

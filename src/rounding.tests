@@ -1,8 +1,8 @@
 // A course that rounds its grades to whole percents.
 import keys
 import server/scenarios { Reply, kill, start }
-import ./school { Person, excused, graded, with_server }
-import ./small_class { Class, is_conflict, open_class }
+import ./school { Person, excused, graded, is_conflict, with_server }
+import ./small_class { Class, open_class }
 
 with scenarios
 with keys.Keys, KeyChecks = school.test_keys()

@@ -23,6 +23,10 @@ pub fn with_token(name: Str, token: Str) -> TestClient {
 
 pub fn admin() -> TestClient { with_token("admin", admin_token) }
 
+pub fn is_conflict(reply: Reply, code: Str) -> Bool {
+  reply.status() == 409 and reply.text_at("code") == code
+}
+
 // Returns each item of a list in the reply, as a reply of its own.
 pub fn items_in(reply: Reply, list: Str = "items") -> List<Reply> {
   List.filled_by(reply.int_at("{list}.size"), at => Reply {
@@ -139,6 +143,17 @@ pub fn Course.release(self, assignment: Str) {
 
 pub fn Person.enter(self, assignment: Str, student: Person, mark: Str) -> Reply {
   @client.put("{assignment}/scores/{student.id}", mark)
+}
+
+// The students in a list that they ask for, as in "Sam, Sue". With a field, it's "Sam 8.00, Sue
+// 4.00".
+pub fn Person.sees(self, path: Str, field: Str? = none) -> Text {
+  shown = items_in(@client.get(path)).map(item => {
+    name = item.text_at("name")
+    if field is some(wanted) { "{name} {item.json_at(wanted)}" } else { name }
+  })
+
+  shown.join(", ")
 }
 
 pub fn graded(points: Int) -> Text {

@@ -86,10 +86,6 @@ pub fn closed_class() -> Class {
   class
 }
 
-pub fn is_conflict(reply: Reply, code: Str) -> Bool {
-  reply.status() == 409 and reply.text_at("code") == code
-}
-
 // A student's own report, which has to agree with their row in the list of grades.
 pub fn Class.report(self, student: Person, query: Str = "") -> Reply {
   report = student.client.get("{@course.path}/grades/{student.id}{query}")

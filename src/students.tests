@@ -2,15 +2,10 @@ import keys
 import tasks
 import server/scenarios
 import ./essay_class { essay_class }
-import ./school { Person, add_person, items_in, open_course, with_server }
+import ./school { add_person, items_in, open_course, with_server }
 
 with scenarios
 with keys.Keys, KeyChecks = school.test_keys()
-
-fn names_seen(person: Person, path: Str) -> Text {
-  listed = person.client.get(path)
-  List.filled_by(listed.int_at("items.size"), at => listed.text_at("items.{at}.name")).join(" ")
-}
 
 test "a student sees themselves, an assistant their section and the teacher everyone" {
   with_server(() => {
@@ -20,15 +15,15 @@ test "a student sees themselves, an assistant their section and the teacher ever
     _ = course.add_student("Sol", friday)
 
     path = "{course.path}/students"
-    expect names_seen(sam, path) == "Sam"
-    expect names_seen(monday.assistant, path) == "Sam Sue"
-    expect names_seen(monday.assistant, "{path}?section_id={friday.id}") == ""
-    expect names_seen(course.tess, path) == "Sam Sue Sol"
-    expect names_seen(course.tess, "{path}?section_id={friday.id}") == "Sol"
+    expect sam.sees(path) == "Sam"
+    expect monday.assistant.sees(path) == "Sam, Sue"
+    expect monday.assistant.sees("{path}?section_id={friday.id}") == ""
+    expect course.tess.sees(path) == "Sam, Sue, Sol"
+    expect course.tess.sees("{path}?section_id={friday.id}") == "Sol"
     expect course.hana.client.get(path).status() == 403
 
     expect course.place(sam, friday).status() == 204
-    expect names_seen(friday.assistant, path) == "Sam Sol"
+    expect friday.assistant.sees(path) == "Sam, Sol"
     expect course.tess.client.delete("{course.path}/sections/{friday.id}").status() == 409
 
     expect friday.assistant.client.delete("{path}/{sam.id}").status() == 403

@@ -7,16 +7,6 @@ import ./school { Course, Person, graded, open_course, with_server }
 with scenarios
 with keys.Keys, KeyChecks = school.test_keys()
 
-// The students in a list of scores or of grades, each with one of their fields.
-fn listed(person: Person, path: Str, field: Str) -> Text {
-  page = person.client.get(path)
-  List
-    .filled_by(page.int_at("items.size"), at => {
-      "{page.text_at("items.{at}.name")} {page.json_at("items.{at}.{field}")}"
-    })
-    .join(", ")
-}
-
 // The statuses of reading a student's grade, entering their score and removing it.
 fn tries(person: Person, course: Course, assignment: Str, student: Person) -> List<Int> {
   [
@@ -38,8 +28,8 @@ test "a head who assists grades their own section, and compares only released sc
     expect tries(hana, course, quiz, sam) == [200, 204, 204]
     expect tries(hana, course, quiz, sol) == [404, 404, 404]
     expect hana.enter(quiz, sam, graded(8)).status() == 204
-    expect listed(hana, "{quiz}/scores", "score.points") == "Sam 8.00"
-    expect listed(hana, "{course.path}/grades?scores=all", "grade") == "Sam 80.00"
+    expect hana.sees("{quiz}/scores", "score.points") == "Sam 8.00"
+    expect hana.sees("{course.path}/grades?scores=all", "grade") == "Sam 80.00"
     expect hana.client.put("{quiz}/release", "").status() == 403
 
     path = "{course.path}/distribution"
@@ -97,7 +87,7 @@ test "an assistant, a teacher or a head who studies another course is only a stu
       == "90.00"
 
     expect ada.enter(quiz, sam, graded(7)).status() == 204
-    expect listed(ada, "{course.path}/grades?scores=all", "grade") == "Sam 70.00"
+    expect ada.sees("{course.path}/grades?scores=all", "grade") == "Sam 70.00"
   })
 }
 
@@ -110,14 +100,14 @@ test "an assistant who loses one of two sections keeps just the other" {
     expect course.appoint(ada, friday).status() == 204
     expect ada.enter(quiz, sam, graded(8)).status() == 204
     expect ada.enter(quiz, sol, graded(4)).status() == 204
-    expect listed(ada, "{quiz}/scores", "score.points") == "Sam 8.00, Sol 4.00"
+    expect ada.sees("{quiz}/scores", "score.points") == "Sam 8.00, Sol 4.00"
 
     expect course.dismiss(ada, monday).status() == 204
     expect tries(ada, course, quiz, sam) == [404, 404, 404]
-    expect listed(ada, "{quiz}/scores", "score.points") == "Sol 4.00"
-    expect listed(ada, "{quiz}/scores?section_id={monday.id}", "score") == ""
-    expect listed(ada, "{course.path}/grades?scores=all", "grade") == "Sol 40.00"
-    expect listed(course.tess, "{quiz}/scores", "score.points") == "Sam 8.00, Sol 4.00"
+    expect ada.sees("{quiz}/scores", "score.points") == "Sol 4.00"
+    expect ada.sees("{quiz}/scores?section_id={monday.id}", "score") == ""
+    expect ada.sees("{course.path}/grades?scores=all", "grade") == "Sol 40.00"
+    expect course.tess.sees("{quiz}/scores", "score.points") == "Sam 8.00, Sol 4.00"
     expect tries(ada, course, quiz, sol) == [200, 204, 204]
   })
 }
@@ -134,7 +124,7 @@ test "a score that's entered as its assistant loses the section is saved just if
       course.dismiss(ada, monday).status()
     }))
 
-    saved = listed(course.tess, "{course.path}/grades?scores=all", "grade")
+    saved = course.tess.sees("{course.path}/grades?scores=all", "grade")
     expect (statuses == [204, 204] and saved == "Sam 80.00")
       or (statuses == [404, 204] and saved == "Sam null")
     expect ada.enter(quiz, sam, graded(9)).status() == 404
@@ -150,11 +140,11 @@ test "a student who becomes an assistant can't reach their own old scores" {
 
     expect course.withdraw(sam).status() == 204 and course.appoint(sam, monday).status() == 204
     expect tries(sam, course, quiz, sam) == [404, 404, 404]
-    expect listed(sam, "{quiz}/scores", "score") == ""
+    expect sam.sees("{quiz}/scores", "score") == ""
 
     expect course.dismiss(sam, monday).status() == 204 and course.place(sam, monday).status() == 204
     expect tries(sam, course, quiz, sam) == [403, 403, 403]
     course.release(quiz)
-    expect listed(sam, "{course.path}/grades", "grade") == "Sam 40.00"
+    expect sam.sees("{course.path}/grades", "grade") == "Sam 40.00"
   })
 }
