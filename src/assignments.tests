@@ -38,8 +38,8 @@ test "an assignment has points, and always has a category of its own course" {
     expect tess.post(path, assignment_body(other.homework, 10)).status() == 400
 
     _ = course.assign(course.homework, 10)
-    only_exams = `{"categories":[{"id":3,"name":"Exams","weight":100}]}`
-    expect tess.put("{course.path}/categories", only_exams).text_at("code") == "has_assignments"
+    only_exams = course.put_categories([`{"id":3,"name":"Exams","weight":100}`])
+    expect only_exams.text_at("code") == "has_assignments"
   })
 }
 

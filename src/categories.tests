@@ -7,17 +7,10 @@ import ./small_class { Class, marked_class }
 with scenarios
 with keys.Keys, KeyChecks = school.test_keys()
 
-fn put_categories(class: Class, listed: [Str]) -> Reply {
-  class.course.tess.client.put(
-    "{class.course.path}/categories",
-    "\{\"categories\":[{listed.join(",")}]}",
-  )
-}
-
 // `settings` is any more fields for Homework, each with a comma before it.
 fn rename_homework(class: Class, settings: Str = "") -> Reply {
   homework = "\{\"id\":1,\"name\":\"Problem sets\",\"weight\":40{settings}}"
-  put_categories(class, [homework, `{"id":3,"name":"Exams","weight":60}`])
+  class.course.put_categories([homework, `{"id":3,"name":"Exams","weight":60}`])
 }
 
 const setting_names: [Str] = ["drops_one", "more_to_come", "late_penalty_per_day"]
@@ -56,7 +49,7 @@ test "a new category has the defaults, while the others keep their settings" {
   with_server(() => {
     class = marked_class()
     expect rename_homework(class, `,"more_to_come":true`).status() == 200
-    listed = put_categories(class, [
+    listed = class.course.put_categories([
       `{"id":1,"name":"Homework","weight":40}`,
       `{"id":3,"name":"Exams","weight":50}`,
       each(`{"name":"Quizzes","weight":10}`, `{"id":null,"name":"Quizzes","weight":10}`),

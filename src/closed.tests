@@ -35,10 +35,10 @@ fn send(class: Class, write: Write) -> Reply {
     :remove_score => ada.client.delete("{class.h1}/scores/{class.bea.id}")
     :change_letters => tess.patch(course.path, `{"letters":[{"letter":"P","from":0}]}`)
     :change_rounding => tess.patch(course.path, `{"rounds_grades":true}`)
-    :change_weights => tess.put(
-      "{course.path}/categories",
-      small_class.scheme.replace("40", "50").replace("60", "50"),
-    )
+    :change_weights => course.put_categories([
+      `{"id":1,"name":"Homework","weight":50}`,
+      `{"id":3,"name":"Exams","weight":50}`,
+    ])
     :add_assignment => tess.post("{course.path}/assignments", assignment_body(course.exams, 10))
     :change_points => tess.patch(class.h1, `{"points_possible":20}`)
     :remove_assignment => tess.delete(class.h1)

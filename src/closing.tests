@@ -8,27 +8,29 @@ import ./small_class { as_missing, closed_class, more_time_for, open_class }
 with scenarios
 with keys.Keys, KeyChecks = school.test_keys()
 
-const one_each: Text = `[{"assignment_id":2,"students":1},{"assignment_id":3,"students":1},`
-  + `{"assignment_id":4,"students":1}]`
+const one_each: Text = `{"assignment_id":2,"students":1},{"assignment_id":3,"students":1},`
+  + `{"assignment_id":4,"students":1}`
 
 test "the teacher is told what's open, unreleased and unmarked" {
   with_server(() => {
     class = open_class()
-    (course, tess) = (class.course, class.course.tess.client)
+    course = class.course
     expect class.get("/closing").body
       == `{"is_closed":false,"incomplete":[],"open_categories":[],"unreleased":[],`
-        + "\"unmarked\":{one_each}}"
+        + "\"unmarked\":[{one_each}]}"
 
-    scheme = small_class.scheme
-      .replace("false", "true")
-      .replace(`"weight":60}`, `"weight":50},{"name":"Labs","weight":10}`)
-    expect tess.put("{course.path}/categories", scheme).status() == 200
+    saved = course.put_categories([
+      `{"id":1,"name":"Homework","weight":40,"more_to_come":true}`,
+      `{"id":3,"name":"Exams","weight":50}`,
+      `{"name":"Labs","weight":10}`,
+    ])
+    expect saved.status() == 200
     _ = course.assign(course.exams, 10)
     expect class.withhold(class.h1).status() == 204
 
     shown = class.get("/closing")
     expect shown.json_at("open_categories") == "[1,4]" and shown.json_at("unreleased") == "[1,5]"
-    expect shown.json_at("unmarked") == one_each.replace("]", `,{"assignment_id":5,"students":3}]`)
+    expect shown.json_at("unmarked") == "[{one_each}," + `{"assignment_id":5,"students":3}]`
   })
 }
 
@@ -54,7 +56,7 @@ fn all_rows() -> List<List<Text?>> {
 test "a course that isn't ready stays just as it was" {
   with_server(() => {
     class = open_class()
-    (course, tess) = (class.course, class.course.tess.client)
+    course = class.course
     before = all_rows()
     expect is_conflict(class.close(`{}`), "not_ready")
     expect is_conflict(class.close(more_time_for([class.cal])), "not_ready")
@@ -66,11 +68,17 @@ test "a course that isn't ready stays just as it was" {
     expect is_conflict(class.close(as_missing), "not_ready")
     course.release(class.h1)
 
-    for scheme in [
-      small_class.scheme.replace("false", "true"),
-      small_class.scheme.replace(`"weight":60}`, `"weight":50},{"name":"Labs","weight":10}`),
-    ] {
-      expect tess.put("{course.path}/categories", scheme).status() == 200
+    more_to_come: List<Text> = [
+      `{"id":1,"name":"Homework","weight":40,"more_to_come":true}`,
+      `{"id":3,"name":"Exams","weight":60}`,
+    ]
+    with_empty_labs: List<Text> = [
+      `{"id":1,"name":"Homework","weight":40,"more_to_come":false}`,
+      `{"id":3,"name":"Exams","weight":50}`,
+      `{"name":"Labs","weight":10}`,
+    ]
+    for scheme in [more_to_come, with_empty_labs] {
+      expect course.put_categories(scheme).status() == 200
       expect is_conflict(class.close(as_missing), "not_ready")
     }
 

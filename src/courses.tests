@@ -4,7 +4,7 @@ import server/scenarios { Reply }
 import server/test_db
 import ./database
 import ./main
-import ./school { add_person, course_body, database_refuses, items_in, open_course, with_server }
+import ./school { Course, database_refuses, items_in, new_course, open_course, with_server }
 
 with scenarios
 with Keys, keys.KeyChecks = school.test_keys()
@@ -15,8 +15,8 @@ const usual_letters: Text = `[{"letter":"A","from":90.00},{"letter":"B","from":8
 test "a course is seen by its teacher and its head, and changed only by its teacher" {
   with_server(() => {
     (course, other) = (open_course(), open_course("Biology"))
-    expect course.hana.client.post("/courses", course_body(1, "Mine")).status() == 403
-    expect course.tess.client.post("/courses", course_body(99, "Lost")).status() == 400
+    expect course.hana.create(new_course(1, "Mine")).status() == 403
+    expect course.tess.create(new_course(99, "Lost")).status() == 400
 
     expect course.hana.client.get("/courses").int_at("items.size") == 1
     expect other.tess.client.get(course.path).status() == 404
@@ -34,16 +34,16 @@ test "a course is seen by its teacher and its head, and changed only by its teac
 test "a course's weights always add up to 100" {
   with_server(() => {
     course = open_course()
-    for categories in [
-      `[]`,
-      `[{"name":"A","weight":99.99}]`,
-      `[{"name":"A","weight":100},{"name":"B","weight":0}]`,
-      `[{"name":"A","weight":50},{"name":"A","weight":50}]`,
-      `[{"id":1,"name":"A","weight":50},{"id":1,"name":"B","weight":50}]`,
-    ] {
-      expect course.tess.client.post("/courses", course_body(1, "Odd", categories)).status() == 400
-      body = "\{\"categories\":{categories}}"
-      expect course.tess.client.put("{course.path}/categories", body).status() == 400
+    schemes: List<List<Text>> = [
+      [],
+      [`{"name":"A","weight":99.99}`],
+      [`{"name":"A","weight":100}`, `{"name":"B","weight":0}`],
+      [`{"name":"A","weight":50}`, `{"name":"A","weight":50}`],
+      [`{"id":1,"name":"A","weight":50}`, `{"id":1,"name":"B","weight":50}`],
+    ]
+    for scheme in schemes {
+      expect course.tess.create(new_course(1, "Odd", scheme)).status() == 400
+      expect course.put_categories(scheme).status() == 400
     }
 
     expect course.tess.client.get("/courses").int_at("items.size") == 1
@@ -55,17 +55,16 @@ test "a course's weights always add up to 100" {
 test "categories are changed, added and removed together" {
   with_server(() => {
     (course, _) = (open_course(), open_course("Biology"))
-    path = "{course.path}/categories"
-    body = `{"categories":[{"id":3,"name":"Tests","weight":75},{"name":"Labs","weight":25}]}`
-    listed = course.tess.client.put(path, body)
+    labs = `{"name":"Labs","weight":25}`
+    listed = course.put_categories([`{"id":3,"name":"Tests","weight":75}`, labs])
     expect listed.int_at("categories.size") == 2 and listed.text_at("categories.1.name") == "Labs"
     expect listed.json_at("categories.0")
       == `{"id":3,"name":"Tests","weight":75.00,"drops_one":false,"more_to_come":false,`
         + `"late_penalty_per_day":0.00}`
 
     // That id is one of the other course's.
-    expect course.tess.client.put(path, body.replace(`"id":3`, `"id":4`)).status() == 404
-    expect course.tess.client.get(path).body == listed.body
+    expect course.put_categories([`{"id":4,"name":"Tests","weight":75}`, labs]).status() == 404
+    expect course.tess.client.get("{course.path}/categories").body == listed.body
   })
 }
 
@@ -73,26 +72,36 @@ fn more_to_come_in(listed: Reply) -> List<Text> {
   items_in(listed, "categories").map(each => each.json_at("more_to_come"))
 }
 
+// `more_to_come` is that field's JSON, which needn't be a Bool.
+fn category(id: Int?, name: Str, weight: Int, more_to_come: Str) -> Text {
+  var fields = json.object()
+  if id is some(known) { fields = fields.put("id", known) }
+  fields.put("name", name).put("weight", weight).raw("more_to_come", more_to_come).finish()
+}
+
 test "a teacher says which categories have more to come, and a new one that doesn't say has none" {
   with_server(() => {
-    tess = open_course().tess.client
-    scheme = `[{"name":"A","weight":70,"more_to_come":true},{"name":"B","weight":30}]`
-    path = "/courses/{tess.post("/courses", course_body(1, "New", scheme)).int_at("id")}/categories"
-    expect more_to_come_in(tess.get(path)) == ["true", "false"]
+    first = open_course()
+    (tess, silent) = (first.tess, `{"name":"B","weight":30}`)
+    created = tess.create(new_course(1, "New", [category(none, "A", 70, "true"), silent]))
+    course = Course { ..first, path: "/courses/{created.int_at("id")}" }
+    path = "{course.path}/categories"
+    expect more_to_come_in(tess.client.get(path)) == ["true", "false"]
 
-    body = `
-      {"categories":[{"id":4,"name":"A","weight":50,"more_to_come":false},
-        {"id":5,"name":"B","weight":30,"more_to_come":true},
-        {"name":"C","weight":20,"more_to_come":true}]}
-      `
-    listed = tess.put(path, body)
+    all_set = category(4, "A", 50, "false")
+    listed = course.put_categories([
+      all_set,
+      category(5, "B", 30, "true"),
+      category(none, "C", 20, "true"),
+    ])
     expect more_to_come_in(listed) == ["false", "true", "true"]
 
     wrong = each(`"yes"`, "1", "null")
-    expect tess.post("/courses", course_body(1, "Odd", scheme.replace("true", wrong))).status()
+    expect tess.create(new_course(1, "Odd", [category(none, "A", 70, wrong), silent])).status()
       == 400
-    expect tess.put(path, body.replace("true", wrong)).status() == 400
-    expect tess.get(path).body == listed.body
+    refused =
+      course.put_categories([all_set, category(5, "B", 30, wrong), category(none, "C", 20, wrong)])
+    expect refused.status() == 400 and tess.client.get(path).body == listed.body
   })
 }
 
@@ -116,8 +125,8 @@ test "a category's id can't name one that the same request adds" {
     course = open_course()
 
     // The course has three categories, so the next to be added is 4.
-    categories = `[{"name":"Labs","weight":50},{"id":4,"name":"Tests","weight":50}]`
-    expect course.tess.client.post("/courses", course_body(1, "New", categories)).status() == 404
+    scheme: List<Text> = [`{"name":"Labs","weight":50}`, `{"id":4,"name":"Tests","weight":50}`]
+    expect course.tess.create(new_course(1, "New", scheme)).status() == 404
   })
 }
 
@@ -129,15 +138,15 @@ test "a list of categories is saved whole if its ids are the course's, and else 
   with_server(() => {
     (course, _) = (open_course(), open_course("Biology"))
     before = test_db.rows("select * from category order by id")
-    scheme = json.encode([
-      categories.Wanted { id: ids[0], name: "A", weight: 40 },
-      categories.Wanted { id: ids[1], name: "B", weight: 60 },
-    ])
+    scheme = [
+      json.encode(categories.Wanted { id: ids[0], name: "A", weight: 40 }),
+      json.encode(categories.Wanted { id: ids[1], name: "B", weight: 60 }),
+    ]
 
     reply = if is_new_course {
-      course.tess.client.post("/courses", course_body(1, "New", scheme))
+      course.tess.create(new_course(1, "New", scheme))
     } else {
-      course.tess.client.put("{course.path}/categories", "\{\"categories\":{scheme}}")
+      course.put_categories(scheme)
     }
 
     is_repeated = ids[0] is not none and ids[0] == ids[1]
@@ -156,10 +165,6 @@ test "a list of categories is saved whole if its ids are the course's, and else 
 
 const pass_or_fail: Str = `[{"letter":"Pass","from":60.00},{"letter":"Fail","from":0.00}]`
 
-fn course_with(letters: Str) -> Text {
-  course_body(1, "New").replace(`"title"`, "\"letters\":{letters},\"title\"")
-}
-
 // Each has eight characters, most of which take several bytes.
 fn long_letters(count: Size) -> Text {
   cutoffs = List.filled_by(
@@ -173,7 +178,8 @@ test "a course has the usual letters until its teacher gives others" {
   with_server(() => {
     course = open_course()
     tess = course.tess.client
-    expect tess.post("/courses", course_with(pass_or_fail)).json_at("letters") == pass_or_fail
+    expect course.tess.create(new_course(1, "New").raw("letters", pass_or_fail)).json_at("letters")
+      == pass_or_fail
     expect tess.get("/courses").json_at("items.0.letters") == usual_letters
     expect tess.get("/courses").json_at("items.1.letters") == pass_or_fail
 
@@ -205,7 +211,7 @@ test "letters are refused unless they're distinct, fall strictly and end at 0" {
       `[{"letter":"\u0000","from":0}]`,
       `[{"letter":"F"}]`,
     ] {
-      expect tess.post("/courses", course_with(letters)).status() == 400
+      expect course.tess.create(new_course(1, "New").raw("letters", letters)).status() == 400
       expect tess.patch(course.path, "\{\"letters\":{letters}}").status() == 400
     }
 
@@ -222,17 +228,16 @@ test "a course from before the upgrade has the usual letters, and is open" {
 
 // ## Rounding
 
-fn rounding_course(value: Str) -> Text {
-  course_body(1, "New").replace(`"title"`, "\"rounds_grades\":{value},\"title\"")
-}
-
 test "a course rounds its grades only if its teacher says so" {
   with_server(() => {
     course = open_course()
     tess = course.tess.client
     expect tess.get(course.path).json_at("rounds_grades") == "false"
-    expect tess.post("/courses", rounding_course("true")).json_at("rounds_grades") == "true"
-    expect tess.post("/courses", rounding_course("false")).json_at("rounds_grades") == "false"
+    for is_on in [true, false] {
+      created = course.tess.create(new_course(1, "New").put("rounds_grades", is_on))
+      expect created.json_at("rounds_grades") == "{is_on}"
+    }
+
     listed = course.hana.client.get("/courses")
     expect [0, 1, 2].map(at => listed.json_at("items.{at}.rounds_grades"))
       == ["false", "true", "false"]
@@ -249,7 +254,7 @@ test "rounds_grades is true or false, and only the teacher changes it" {
     tess = course.tess.client
     expect tess.patch(course.path, `{"rounds_grades":true}`).status() == 200
     for wrong in [`"yes"`, `"true"`, "1", "0", "null"] {
-      expect tess.post("/courses", rounding_course(wrong)).status() == 400
+      expect course.tess.create(new_course(1, "New").raw("rounds_grades", wrong)).status() == 400
       expect tess.patch(course.path, "\{\"rounds_grades\":{wrong}}").status() == 400
     }
 

@@ -18,10 +18,8 @@ pub data EssayClass {
 
 pub fn essay_class() -> EssayClass {
   course = open_course()
-  scheme = `
-    {"categories":[{"id":1,"name":"Homework","weight":100,"drops_one":false,"late_penalty_per_day":10}]}
-    `
-  expect course.tess.client.put("{course.path}/categories", scheme).status() == 200
+  homework = `{"id":1,"name":"Homework","weight":100,"drops_one":false,"late_penalty_per_day":10}`
+  expect course.put_categories([homework]).status() == 200
 
   monday = course.open_section("Monday")
   (ann, bea) = (course.add_student("Ann", monday), course.add_student("Bea", monday))

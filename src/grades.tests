@@ -108,8 +108,8 @@ test "a grade is judged by its course's target, unless the request names another
       expect sam.client.get("{course.path}/grades{query}").json_at("items.0.target") == target
     }
 
-    body = school.course_body(1, "Honors").replace(`"title"`, `"target_grade":85,"title"`)
-    expect course.tess.client.post("/courses", body).json_at("target_grade") == "85.00"
+    honors = school.new_course(1, "Honors").put("target_grade", 85)
+    expect course.tess.create(honors).json_at("target_grade") == "85.00"
   })
 }
 

@@ -43,21 +43,24 @@ test "a letter is from released scores, unless staff ask for all" {
   })
 }
 
+fn with_a_minus_from(start: Str) -> Text {
+  """
+    \{"letters":[\{"letter":"A","from":93},\{"letter":"A-","from":{start}},\{"letter":"B+","from":87},
+      \{"letter":"Pass","from":60},\{"letter":"Fail","from":0}]}
+    """
+}
+
 test "a course's own letters are used, to the hundredth" {
   with_server(() => {
     class = open_class()
     (tess, path) = (class.course.tess.client, class.course.path)
-    change = `
-      {"letters":[{"letter":"A","from":93},{"letter":"A-","from":90.13},{"letter":"B+","from":87},
-        {"letter":"Pass","from":60},{"letter":"Fail","from":0}]}
-      `
-    expect tess.patch(path, change).status() == 200
+    expect tess.patch(path, with_a_minus_from("90.13")).status() == 200
     expect class.grade(class.ann) == "90.13 A- running"
     expect class.grade(class.bea) == "81.00 Pass running"
     expect class.report(class.cal, "?target_letter=B%2B").json_at("final_exam")
       == `{"status":"needed","points":91.67,"points_possible":100.00}`
 
-    expect tess.patch(path, change.replace("90.13", "90.14")).status() == 200
+    expect tess.patch(path, with_a_minus_from("90.14")).status() == 200
     expect class.grade(class.ann) == "90.13 B+ running"
   })
 }

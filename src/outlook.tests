@@ -10,28 +10,25 @@ with keys.Keys, KeyChecks = school.test_keys()
 // Sam is the student who's asked about. The homework and the final are released.
 data Term { course: Course, sam: Person, homework: List<Text>, exam: Text }
 
-fn category(id: Int, name: Str, weight: Int, drops_one: Bool = false) -> Text {
+fn category(
+  id: Int,
+  name: Str,
+  weight: Int,
+  drops_one: Bool = false,
+  more_to_come: Bool = false,
+) -> Text {
   json.object()
     .put("id", id)
     .put("name", name)
     .put("weight", weight)
     .put("drops_one", drops_one)
-    .put("more_to_come", false)
+    .put("more_to_come", more_to_come)
     .put("late_penalty_per_day", 0)
     .finish()
 }
 
-fn with_more_to_come(category: Str) -> Text {
-  category.replace(`"more_to_come":false`, `"more_to_come":true`)
-}
-
-fn set_categories(course: Course, categories: [Text]) {
-  scheme = "\{\"categories\":[{categories.join(",")}]}"
-  expect course.tess.client.put("{course.path}/categories", scheme).status() == 200
-}
-
 fn start_term(take course: Course, categories: [Text], homework_count: Size) -> Term {
-  set_categories(course, categories)
+  expect course.put_categories(categories).status() == 200
   sam = course.add_student("Sam", course.open_section("Monday"))
   homework = List.filled_by(homework_count, _ => course.assign(course.homework, 10))
   exam = course.assign(course.exams, 100, is_final: true)
@@ -177,9 +174,9 @@ test "a final that has been marked has no estimate, whatever is open" {
 test "nothing is promised from the first homework, until the teacher says that it's the last" {
   with_server(() => {
     course = open_course()
-    (homework, exams) =
-      (category(course.homework, "Homework", 70), category(course.exams, "Final", 30))
-    ann = start_term(course, [with_more_to_come(homework), exams], 1)
+    homework = category(course.homework, "Homework", 70, more_to_come: true)
+    exams = category(course.exams, "Final", 30)
+    ann = start_term(course, [homework, exams], 1)
     bea = Term { ..ann, sam: course.add_student("Bea", course.open_section("Friday")) }
     ann.enter(ann.homework[0], graded(9))
     bea.enter(bea.homework[0], missing)
@@ -192,7 +189,8 @@ test "nothing is promised from the first homework, until the teacher says that i
     distribution = course.hana.client.get("{course.path}/distribution")
     expect distribution.json_at("course.mean") == "45.00"
 
-    set_categories(course, [homework, exams])
+    all_set = category(course.homework, "Homework", 70, more_to_come: false)
+    expect course.put_categories([all_set, exams]).status() == 200
     expect ann.grade() == "90.00" and ann.told() == secured
     expect ann.told("?target=75") == needed("40.00")
     expect bea.grade() == "0.00" and bea.told() == out_of_reach("30.00")
@@ -204,7 +202,7 @@ test "a category with more to come may end at 0% or 100%, whatever scores it has
   with_server(() => {
     course = open_course()
     categories = [
-      with_more_to_come(category(course.homework, "Homework", 40)),
+      category(course.homework, "Homework", 40, more_to_come: true),
       category(course.quizzes, "Midterm", 40),
       category(course.exams, "Final", 20),
     ]
@@ -227,7 +225,7 @@ test "a category with more to come is open even if it holds the final" {
     course = open_course()
     categories = [
       category(course.homework, "Homework", 40),
-      with_more_to_come(category(course.exams, "Exams", 60)),
+      category(course.exams, "Exams", 60, more_to_come: true),
     ]
 
     term = start_term(course, categories, 1)

@@ -47,21 +47,33 @@ pub fn add_person(name: Str, role: Str = "member") -> Person {
 // Hana heads the department, and Tess teaches the course at `path`.
 pub data Course { path: Text, hana: Person, tess: Person, homework: Int, quizzes: Int, exams: Int }
 
-const scheme: Str = `
-  [{"name":"Homework","weight":30,"drops_one":true,"late_penalty_per_day":10},
-   {"name":"Quizzes","weight":20,"more_to_come":false},
-   {"name":"Exams","weight":50}]
-  `
+const usual_categories: List<Text> = [
+  `{"name":"Homework","weight":30,"drops_one":true,"late_penalty_per_day":10}`,
+  `{"name":"Quizzes","weight":20,"more_to_come":false}`,
+  `{"name":"Exams","weight":50}`,
+]
 
-pub fn course_body(department_id: Int, title: Str, categories: Str = scheme) -> Text {
-  "\{\"department_id\":{department_id},\"title\":{json.quote(title)},\"categories\":{categories}}"
+// The fields that a new course needs. A scene may add others.
+pub fn new_course(
+  department_id: Int,
+  title: Str,
+  categories: [Text] = usual_categories,
+) -> json.Writer {
+  json.object()
+    .put("department_id", department_id)
+    .put("title", title)
+    .raw_list("categories", categories)
+}
+
+pub fn Person.create(self, take course: json.Writer) -> Reply {
+  @client.post("/courses", course.finish())
 }
 
 pub fn open_course(name: Str = "Algebra") -> Course {
   (hana, tess) = (add_person("{name} Hana"), add_person("{name} Tess", "teacher"))
   department = json.object().put("name", "{name} department").put("head_id", hana.id).finish()
   department_id = admin().post("/departments", department).int_at("id")
-  path = "/courses/{tess.client.post("/courses", course_body(department_id, name)).int_at("id")}"
+  path = "/courses/{tess.create(new_course(department_id, name)).int_at("id")}"
   listed = tess.client.get("{path}/categories")
   Course {
     path,
@@ -71,6 +83,11 @@ pub fn open_course(name: Str = "Algebra") -> Course {
     quizzes: listed.int_at("categories.1.id"),
     exams: listed.int_at("categories.2.id"),
   }
+}
+
+// Each category is its JSON.
+pub fn Course.put_categories(self, categories: [Text]) -> Reply {
+  @tess.client.put("{@path}/categories", json.object().raw_list("categories", categories).finish())
 }
 
 // The admin fills the post of the course's head, or clears it.

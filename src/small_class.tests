@@ -23,15 +23,14 @@ pub data Class {
   exam: Text,
 }
 
-pub const scheme: Str = `
-  {"categories":[{"id":1,"name":"Homework","weight":40,"drops_one":true,"more_to_come":false,
-      "late_penalty_per_day":0},
-    {"id":3,"name":"Exams","weight":60}]}
-  `
-
 pub fn open_class(anns_name: Str = "Lee, Ann") -> Class {
   course = open_course()
-  expect course.tess.client.put("{course.path}/categories", scheme).status() == 200
+  saved = course.put_categories([
+    `{"id":1,"name":"Homework","weight":40,"drops_one":true,"late_penalty_per_day":0}`,
+    `{"id":3,"name":"Exams","weight":60}`,
+  ])
+  expect saved.status() == 200
+
   (monday, friday) = (course.open_section("Monday"), course.open_section("Friday"))
   (ann, bea) = (course.add_student(anns_name, monday), course.add_student("Bea", monday))
   (cal, dan) = (course.add_student("Cal", monday), course.add_student("Dan", monday))
@@ -114,8 +113,12 @@ pub fn Class.grades(self) -> List<Text> { [@ann, @bea, @cal].map(student => @gra
 pub fn marked_class() -> Class {
   class = open_class("Ann")
   tess = class.course.tess
-  with_penalty = scheme.replace(`"late_penalty_per_day":0`, `"late_penalty_per_day":10`)
-  expect tess.client.put("{class.course.path}/categories", with_penalty).status() == 200
+  saved = class.course.put_categories([
+    `{"id":1,"name":"Homework","weight":40,"late_penalty_per_day":10}`,
+    `{"id":3,"name":"Exams","weight":60}`,
+  ])
+  expect saved.status() == 200
+
   for (student, assignment, mark) in [
     (class.ann, class.h3, school.late(18, 1)),
     (class.ann, class.exam, graded(93)),
