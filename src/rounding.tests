@@ -1,8 +1,9 @@
 // A course that rounds its grades to whole percents.
+import json
 import keys
 import server/scenarios { Reply, kill, start }
 import ./school { Person, excused, graded, is_conflict, with_server }
-import ./small_class { Class, open_class }
+import ./small_class { Class, unmarked_class }
 
 with scenarios
 with keys.Keys, KeyChecks = school.test_keys()
@@ -19,30 +20,22 @@ fn enter(class: Class, assignment: Str, student: Person, mark: Str) {
   expect class.monday.assistant.enter(assignment, student, mark).status() == 204
 }
 
-fn mark_final(class: Class, student: Person, points: Str) {
-  enter(class, class.exam, student, "\{\"status\":\"graded\",\"points\":{points}}")
+fn exactly(points: Str) -> Text {
+  json.object().put("status", "graded").raw("points", points).finish()
 }
 
-// The course doesn't round yet.
-//
-//         H1 /10    H2 /10    H3 /20    Final /100
-//   Ann   10        5         18        86.95
-//   Bea   9         9         18        72.5
-//   Cal   8         excused   14        45.83
-//   Dan   excused   excused   excused   excused
+fn mark_final(class: Class, student: Person, points: Str) {
+  enter(class, class.exam, student, exactly(points))
+}
+
+// The course doesn't round yet, and Dan is enrolled again.
 fn borderline_class() -> Class {
-  class = open_class(anns_name: "Ann")
-  enter(class, class.h2, class.bea, graded(9))
-  enter(class, class.h3, class.bea, graded(18))
-  mark_final(class, class.ann, "86.95")
-  mark_final(class, class.bea, "72.5")
-  mark_final(class, class.cal, "45.83")
-
+  class = unmarked_class()
   expect class.course.place(class.dan, class.monday).status() == 204
-  for assignment in [class.h1, class.h2, class.h3, class.exam] {
-    enter(class, assignment, class.dan, excused)
-  }
-
+  class.mark(class.ann, [graded(10), graded(5), graded(18), exactly("86.95")])
+  class.mark(class.bea, [graded(9), graded(9), graded(18), exactly("72.5")])
+  class.mark(class.cal, [graded(8), copy excused, graded(14), exactly("45.83")])
+  class.mark(class.dan, [copy excused, copy excused, copy excused, copy excused])
   class
 }
 

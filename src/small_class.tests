@@ -1,14 +1,10 @@
 // A course near the end of its term, for the scenes about letters and closing.
 import json
 import server/scenarios { Reply }
-import ./school { Course, Person, Section, excused, graded, open_course }
+import ./school { Course, Person, Section, excused, graded, late, open_course }
 
-// Everything is released. The students are in Monday, and Dan was withdrawn with no scores.
-//
-//         H1 /10   H2 /10    H3 /20   Final /100
-//   Ann   10       5         18       88
-//   Bea   9                           75
-//   Cal   8        excused   14
+// Homework is 40% and drops a score, and Exams is 60%. H1 and H2 have 10 points, H3 has 20 and the
+// final has 100, and all are released. The students are in Monday, and Dan has been withdrawn.
 pub data Class {
   course: Course,
   monday: Section,
@@ -23,13 +19,17 @@ pub data Class {
   exam: Text,
 }
 
-pub fn open_class(anns_name: Str = "Lee, Ann") -> Class {
+// Nobody has a score yet.
+pub fn unmarked_class(anns_name: Str = "Ann", late_penalty_per_day: Int = 0) -> Class {
   course = open_course()
-  saved = course.put_categories([
-    `{"id":1,"name":"Homework","weight":40,"drops_one":true,"late_penalty_per_day":0}`,
-    `{"id":3,"name":"Exams","weight":60}`,
-  ])
-  expect saved.status() == 200
+  homework = json.object()
+    .put("id", course.homework)
+    .put("name", "Homework")
+    .put("weight", 40)
+    .put("drops_one", true)
+    .put("late_penalty_per_day", late_penalty_per_day)
+    .finish()
+  expect course.put_categories([homework, `{"id":3,"name":"Exams","weight":60}`]).status() == 200
 
   (monday, friday) = (course.open_section("Monday"), course.open_section("Friday"))
   (ann, bea) = (course.add_student(anns_name, monday), course.add_student("Bea", monday))
@@ -40,21 +40,32 @@ pub fn open_class(anns_name: Str = "Lee, Ann") -> Class {
   (h3, exam) = (course.assign(course.homework, 20), course.assign(course.exams, 100, true))
   for assignment in [h1, h2, h3, exam] { course.release(assignment) }
 
-  class = Class { course, monday, friday, ann, bea, cal, dan, h1, h2, h3, exam }
-  for (student, assignment, mark) in [
-    (ann, h1, graded(10)),
-    (ann, h2, graded(5)),
-    (ann, h3, graded(18)),
-    (ann, exam, graded(88)),
-    (bea, h1, graded(9)),
-    (bea, exam, graded(75)),
-    (cal, h1, graded(8)),
-    (cal, h2, copy excused),
-    (cal, h3, graded(14)),
-  ] {
-    expect monday.assistant.enter(assignment, student, mark).status() == 204
-  }
+  Class { course, monday, friday, ann, bea, cal, dan, h1, h2, h3, exam }
+}
 
+// Enters a student's marks on H1, H2, H3 and the final, in that order.
+pub fn Class.mark(self, student: Person, marks: [Text?; 4]) {
+  for at, assignment in [@h1, @h2, @h3, @exam] {
+    mark = marks[at] else continue
+    expect @monday.assistant.enter(assignment, student, mark).status() == 204
+  }
+}
+
+// Bea and Cal have work with no score.
+pub fn open_class() -> Class {
+  class = unmarked_class(anns_name: "Lee, Ann")
+  class.mark(class.ann, [graded(10), graded(5), graded(18), graded(88)])
+  class.mark(class.bea, [graded(9), none, none, graded(75)])
+  class.mark(class.cal, [graded(8), copy excused, graded(14), none])
+  class
+}
+
+// Only Cal's final has no score, and homework loses 10% a day.
+pub fn marked_class() -> Class {
+  class = unmarked_class(late_penalty_per_day: 10)
+  class.mark(class.ann, [graded(10), graded(5), late(18, days_late: 1), graded(93)])
+  class.mark(class.bea, [graded(9), graded(9), graded(18), graded(75)])
+  class.mark(class.cal, [graded(10), graded(10), graded(20), none])
   class
 }
 
@@ -103,33 +114,3 @@ pub fn Class.grade(self, student: Person) -> Text {
 }
 
 pub fn Class.grades(self) -> List<Text> { [@ann, @bea, @cal].map(student => @grade(student)) }
-
-// Only Cal's final is unmarked. Homework drops a score, and loses 10% a day.
-//
-//         H1 /10   H2 /10   H3 /20           Final /100
-//   Ann   10       5        18, a day late   93
-//   Bea   9        9        18               75
-//   Cal   10       10       20
-pub fn marked_class() -> Class {
-  class = open_class("Ann")
-  tess = class.course.tess
-  saved = class.course.put_categories([
-    `{"id":1,"name":"Homework","weight":40,"late_penalty_per_day":10}`,
-    `{"id":3,"name":"Exams","weight":60}`,
-  ])
-  expect saved.status() == 200
-
-  for (student, assignment, mark) in [
-    (class.ann, class.h3, school.late(18, 1)),
-    (class.ann, class.exam, graded(93)),
-    (class.bea, class.h2, graded(9)),
-    (class.bea, class.h3, graded(18)),
-    (class.cal, class.h1, graded(10)),
-    (class.cal, class.h2, graded(10)),
-    (class.cal, class.h3, graded(20)),
-  ] {
-    expect tess.enter(assignment, student, mark).status() == 204
-  }
-
-  class
-}
