@@ -1,11 +1,134 @@
-// A category keeps the settings that a request leaves out.
 import keys
 import server/scenarios { Reply }
-import ./school { with_server }
+import server/test_db
+import ./school { Course, database_refuses, items_in, new_course, open_course, with_server }
 import ./small_class { Class, marked_class }
 
 with scenarios
 with keys.Keys, KeyChecks = school.test_keys()
+
+test "a course's weights always add up to 100" {
+  with_server(() => {
+    course = open_course()
+    schemes: List<List<Text>> = [
+      [],
+      [`{"name":"A","weight":99.99}`],
+      [`{"name":"A","weight":100}`, `{"name":"B","weight":0}`],
+      [`{"name":"A","weight":50}`, `{"name":"A","weight":50}`],
+      [`{"id":1,"name":"A","weight":50}`, `{"id":1,"name":"B","weight":50}`],
+    ]
+    for scheme in schemes {
+      expect course.tess.create(new_course(1, "Odd", scheme)).status() == 400
+      expect course.put_categories(scheme).status() == 400
+    }
+
+    expect course.tess.client.get("/courses").int_at("items.size") == 1
+    expect database_refuses("update category set weight = 31 where id = 1")
+    expect not database_refuses("update category set weight = 30 where id = 1")
+  })
+}
+
+test "categories are changed, added and removed together" {
+  with_server(() => {
+    (course, _) = (open_course(), open_course("Biology"))
+    labs = `{"name":"Labs","weight":25}`
+    listed = course.put_categories([`{"id":3,"name":"Tests","weight":75}`, labs])
+    expect listed.int_at("categories.size") == 2 and listed.text_at("categories.1.name") == "Labs"
+    expect listed.json_at("categories.0")
+      == `{"id":3,"name":"Tests","weight":75.00,"drops_one":false,"more_to_come":false,`
+        + `"late_penalty_per_day":0.00}`
+
+    // That id is one of the other course's.
+    expect course.put_categories([`{"id":4,"name":"Tests","weight":75}`, labs]).status() == 404
+    expect course.tess.client.get("{course.path}/categories").body == listed.body
+  })
+}
+
+fn more_to_come_in(listed: Reply) -> List<Text> {
+  items_in(listed, "categories").map(each => each.json_at("more_to_come"))
+}
+
+// `more_to_come` is that field's JSON, which needn't be a Bool.
+fn category(id: Int?, name: Str, weight: Int, more_to_come: Str) -> Text {
+  var fields = json.object()
+  if id is some(known) { fields = fields.put("id", known) }
+  fields.put("name", name).put("weight", weight).raw("more_to_come", more_to_come).finish()
+}
+
+test "a teacher says which categories have more to come, and a new one that doesn't say has none" {
+  with_server(() => {
+    first = open_course()
+    (tess, silent) = (first.tess, `{"name":"B","weight":30}`)
+    created = tess.create(new_course(1, "New", [category(none, "A", 70, "true"), silent]))
+    course = Course { ..first, path: "/courses/{created.int_at("id")}" }
+    path = "{course.path}/categories"
+    expect more_to_come_in(tess.client.get(path)) == ["true", "false"]
+
+    all_set = category(4, "A", 50, "false")
+    listed = course.put_categories([
+      all_set,
+      category(5, "B", 30, "true"),
+      category(none, "C", 20, "true"),
+    ])
+    expect more_to_come_in(listed) == ["false", "true", "true"]
+
+    wrong = each(`"yes"`, "1", "null")
+    expect tess.create(new_course(1, "Odd", [category(none, "A", 70, wrong), silent])).status()
+      == 400
+    refused =
+      course.put_categories([all_set, category(5, "B", 30, wrong), category(none, "C", 20, wrong)])
+    expect refused.status() == 400 and tess.client.get(path).body == listed.body
+  })
+}
+
+test "a category from before the upgrade has no more to come" {
+  school.with_old_course(migrations: 16, () => {
+    expect more_to_come_in(school.admin().get("/courses/1/categories")) == ["false"]
+  })
+}
+
+test "a category's id can't name one that the same request adds" {
+  with_server(() => {
+    course = open_course()
+
+    // The course has three categories, so the next to be added is 4.
+    scheme: List<Text> = [`{"name":"Labs","weight":50}`, `{"id":4,"name":"Tests","weight":50}`]
+    expect course.tess.create(new_course(1, "New", scheme)).status() == 404
+  })
+}
+
+// No id, two of the first course's, one of the second's, and the next two to be given out.
+const some_ids: [Int?] = [none, 1, 3, 4, 7, 8]
+
+test "a list of categories is saved whole if its ids are the course's, and else not at all" {
+  (ids, is_new_course) = ([each(some_ids), each(some_ids)], each(false, true))
+  with_server(() => {
+    (course, _) = (open_course(), open_course("Biology"))
+    before = test_db.rows("select * from category order by id")
+    scheme = [
+      json.encode(Wanted { id: ids[0], name: "A", weight: 40 }),
+      json.encode(Wanted { id: ids[1], name: "B", weight: 60 }),
+    ]
+
+    reply = if is_new_course {
+      course.tess.create(new_course(1, "New", scheme))
+    } else {
+      course.put_categories(scheme)
+    }
+
+    is_repeated = ids[0] is not none and ids[0] == ids[1]
+    if is_repeated or ids.any(id => id is some(given) and (is_new_course or given > 3)) {
+      expect reply.status() == if is_repeated { 400 } else { 404 }
+      expect test_db.rows("select * from category order by id") == before
+    } else {
+      expect reply.status() == if is_new_course { 201 } else { 200 }
+      expect test_db.rows("select name, weight from category where length(name) = 1 order by name")
+        == [["A", "40.00"], ["B", "60.00"]]
+    }
+  })
+}
+
+// ## Settings that a request leaves out
 
 // `settings` is any more fields for Homework, each with a comma before it.
 fn rename_homework(class: Class, settings: Str = "") -> Reply {
@@ -61,8 +184,6 @@ test "a new category has the defaults, while the others keep their settings" {
       == ["true", "false", "10.00"]
   })
 }
-
-// ## Any fields that are left out
 
 // Each setting is left out, turned off or turned on.
 data Change { drops_one: Bool?, more_to_come: Bool?, has_penalty: Bool? }

@@ -2,11 +2,59 @@
 import json
 import keys
 import server/scenarios { Reply, kill, start }
-import ./school { Person, excused, graded, is_conflict, with_server }
+import ./school { Person, excused, graded, is_conflict, new_course, open_course, with_server }
 import ./small_class { Class, unmarked_class }
 
 with scenarios
 with keys.Keys, KeyChecks = school.test_keys()
+
+// ## Turning it on and off
+
+test "a course rounds its grades only if its teacher says so" {
+  with_server(() => {
+    course = open_course()
+    tess = course.tess.client
+    expect tess.get(course.path).json_at("rounds_grades") == "false"
+    for is_on in [true, false] {
+      created = course.tess.create(new_course(1, "New").put("rounds_grades", is_on))
+      expect created.json_at("rounds_grades") == "{is_on}"
+    }
+
+    listed = course.hana.client.get("/courses")
+    expect [0, 1, 2].map(at => listed.json_at("items.{at}.rounds_grades"))
+      == ["false", "true", "false"]
+
+    expect tess.patch(course.path, `{"rounds_grades":true}`).json_at("rounds_grades") == "true"
+    expect tess.patch(course.path, `{"title":"Sums"}`).json_at("rounds_grades") == "true"
+    expect tess.patch(course.path, `{"rounds_grades":false}`).json_at("rounds_grades") == "false"
+  })
+}
+
+test "rounds_grades is true or false, and only the teacher changes it" {
+  with_server(() => {
+    course = open_course()
+    tess = course.tess.client
+    expect tess.patch(course.path, `{"rounds_grades":true}`).status() == 200
+    for wrong in [`"yes"`, `"true"`, "1", "0", "null"] {
+      expect course.tess.create(new_course(1, "New").raw("rounds_grades", wrong)).status() == 400
+      expect tess.patch(course.path, "\{\"rounds_grades\":{wrong}}").status() == 400
+    }
+
+    monday = course.open_section("Monday")
+    for person in [monday.assistant, course.add_student("Ann", monday), course.hana] {
+      expect person.client.patch(course.path, `{"rounds_grades":false}`).status() == 403
+      expect person.client.get(course.path).json_at("rounds_grades") == "true"
+    }
+  })
+}
+
+test "a course from before the upgrade doesn't round" {
+  school.with_old_course(migrations: 21, () => {
+    expect school.admin().get("/courses/1").json_at("rounds_grades") == "false"
+  })
+}
+
+// ## What it does to grades
 
 fn patch(class: Class, body: Str) -> Reply {
   class.course.tess.client.patch(class.course.path, body)

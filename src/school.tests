@@ -17,6 +17,20 @@ pub fn test_keys() -> FakeKeys {
 
 pub fn with_server(scene: fn()) { test_db.run(main.main, database.Migrations.steps, scene) }
 
+// A course and its categories go in by one statement, since its weights always have to add up.
+const old_course: Sql = """
+  insert into department (name) values ('Math');
+  with added as (
+    insert into course (department_id, teacher_id, title, target_grade) values (1, 1, 'Algebra', 60))
+  insert into category (course_id, name, weight, drops_one, late_penalty_per_day)
+    values (1, 'All', 100, true, 0)
+  """
+
+// The server upgrades a database that has had that many migrations, and has the admin's course 1.
+pub fn with_old_course(migrations: Size, scene: fn()) {
+  test_db.run(main.main, database.Migrations.steps[..migrations], inserts: [old_course], scene)
+}
+
 pub fn with_token(name: Str, token: Str) -> TestClient {
   as_user(name).with_header("authorization", "Bearer {token}")
 }
@@ -52,6 +66,9 @@ const usual_categories: List<Text> = [
   `{"name":"Quizzes","weight":20,"more_to_come":false}`,
   `{"name":"Exams","weight":50}`,
 ]
+
+pub const usual_letters: Text = `[{"letter":"A","from":90.00},{"letter":"B","from":80.00},`
+  + `{"letter":"C","from":70.00},{"letter":"D","from":60.00},{"letter":"F","from":0.00}]`
 
 // The fields that a new course needs. A scene may add others.
 pub fn new_course(
