@@ -6,8 +6,8 @@ part of access
 // and the teacher's other writes have it alone. Unlike a row's lock, it's granted in order, so busy
 // graders can't keep a closing waiting.
 //
-// This runs before the caller's part is checked. Someone other than the teacher who tries one of the
-// teacher's routes is about to get 403, so `teacher_id <> {me}` only lets them share the lock.
+// This runs before the caller's part is checked. Someone other than the teacher who tries one of
+// the teacher's routes is about to get 403, so `teacher_id <> {me}` only lets them share the lock.
 // Otherwise any student could hold up the graders, by sending writes that will be refused.
 fn InCourse.lock_if_write(self, me: Int, edit tx: Tx, is_shared: Bool) {
   if not @request.may_write() { return }
