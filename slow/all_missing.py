@@ -3,15 +3,13 @@
 
 This takes over a minute. To run it, copy it to test/ for `stet test --scripts --only all_missing`.
 """
-import os
-import subprocess
-
 from large_course import open_large_course
+from postgres import sql
 from service import call, running
 
 with running():
     course, teacher, _ = open_large_course(5000)
-    subprocess.run(["psql", os.environ["DATABASE_URL"], "-qc", "truncate score; analyze score"], check=True)
+    sql("truncate score; analyze score")
     call(teacher, "PUT", f"{course}/closing", {"unmarked": "missing"}, timeout=600)
     assert call(teacher, "GET", f"{course}/closing")["unmarked"] == []
     entries = call(teacher, "GET", f"{course}/final-grades")

@@ -1,44 +1,11 @@
 """A database with many courses. Each has one section, one category and released assignments of 10 points,
 of which the last is the final. Every score is 8."""
-import contextlib
-import os
-import subprocess
-import time
 import urllib.error
 from dataclasses import dataclass
 
 from large_course import read_paths
-from service import ADMIN, add_person, call
-
-PSQL = ["psql", os.environ["DATABASE_URL"], "-Atq", "-v", "ON_ERROR_STOP=1"]
-STALLED = "pg_stat_activity where datname = current_database() and wait_event_type = 'Lock'"
-
-
-def sql(*statements):
-    """Runs each in a transaction of its own, and returns the words that they print."""
-    commands = [part for statement in statements for part in ("-c", statement)]
-    return subprocess.check_output([*PSQL, *commands], text=True).split()
-
-
-@contextlib.contextmanager
-def locked(row):
-    """Meanwhile, a write stalls when it comes to change that row, as in "course where id = 1"."""
-    with subprocess.Popen(PSQL, stdin=subprocess.PIPE, stdout=subprocess.PIPE, text=True) as holder:
-        print(f"begin; select 1 from {row} for share;", file=holder.stdin, flush=True)
-        assert holder.stdout.readline() == "1\n"
-        try:
-            yield
-        finally:
-            holder.stdin.close()
-
-
-def wait_for_stalls(count):
-    for _ in range(200):
-        if len(sql(f"select 1 from {STALLED}")) >= count:
-            return
-        time.sleep(0.1)
-    raise AssertionError("a write didn't wait")
-
+from postgres import analyze, sql, stop_upkeep
+from service import ADMIN, add_person, call, promptly, token_of
 
 FILL = """
 insert into section (course_id, name) values ({course}, 'Monday');
@@ -84,35 +51,12 @@ def add_course(students, assignments, unscored=0):
     )
 
 
-def analyze():
-    sql("set client_min_messages = error", "vacuum analyze")  # It would warn of each table that isn't ours.
-
-
-def stop_upkeep():
-    """Postgres then learns nothing more of what the tables hold, until it's told to `analyze`."""
-    tables = sql("select tablename from pg_tables where schemaname = current_schema()")
-    sql(*(f"alter table {table} set (autovacuum_enabled = false)" for table in tables))
-
-
 def put_in_use(students, assignments):
     """Adds 90 courses, and returns the last. Postgres's statistics know of no course that's added later."""
     stop_upkeep()
     courses = [add_course(students, assignments) for _ in range(90)]
     analyze()
     return courses[-1]
-
-
-def token_of(account):
-    return call(ADMIN, "POST", f"/accounts/{account}/token")["token"]
-
-
-def promptly(token, method, path, body=None):
-    """Like `call`, but the answer has to come within 10 s."""
-    began = time.monotonic()
-    try:
-        return call(token, method, path, body, timeout=10)
-    finally:
-        print(f"{time.monotonic() - began:6.2f} s  {method} {path}", flush=True)
 
 
 def final_grades(course, send=promptly):

@@ -3,8 +3,9 @@
 import itertools
 from concurrent.futures import ThreadPoolExecutor, wait
 
-from busy_school import add_course, analyze, final_grades, promptly, sql
-from service import add_person, call, running, timed
+from busy_school import add_course, final_grades
+from postgres import analyze, sql
+from service import add_person, call, promptly, running, timed
 
 
 def enter_score(n):

@@ -6,8 +6,10 @@ import socket
 import time
 from concurrent.futures import ThreadPoolExecutor
 
-from busy_school import STALLED, add_course, analyze, locked, promptly, sql, wait_for_stalls
-from service import ADMIN, add_person, call, running
+from busy_school import add_course
+from postgres import analyze, sql
+from service import ADMIN, add_person, call, promptly, running
+from stalls import STALLED, locked, wait_for_stalls
 
 
 def write_everywhere_else():

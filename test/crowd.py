@@ -1,10 +1,9 @@
 #!/usr/bin/env python3
 """Many requests at once each get the answer that one gets alone, and leave room for other people's."""
-import os
-import subprocess
 from concurrent.futures import ThreadPoolExecutor
 
 from large_course import FINAL_DECIDES, all_reads, open_large_course
+from postgres import sql
 from service import call, running
 
 # The server has 16 connections to its database, so a crowd could take them all.
@@ -23,7 +22,7 @@ def check_crowd(token, path):
     with ThreadPoolExecutor(CROWD) as pool:
         replies = [pool.submit(call, token, "GET", path) for _ in range(CROWD)]
         while not all(reply.done() for reply in replies):
-            most = max(most, int(subprocess.check_output(["psql", os.environ["DATABASE_URL"], "-Atc", READING_SCORES])))
+            most = max(most, int(sql(READING_SCORES)[0]))
     assert all(reply.result() == alone for reply in replies), path
     return most
 

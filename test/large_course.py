@@ -1,9 +1,8 @@
 """A course with as many categories, assignments and sections as the limits allow."""
-import os
 import re
-import subprocess
 from pathlib import Path
 
+from postgres import sql
 from service import call, open_course
 
 # Sending up to 1.5 million scores one at a time would take too long, so they go in by SQL.
@@ -32,8 +31,7 @@ def open_large_course(students, weights=(2,) * 50):
     opened = open_course(
         [{"name": chr(0x1F600 + n) * 200, "weight": weight, **shared} for n, weight in enumerate(weights)]
     )
-    fill = FILL.format(students=students)
-    subprocess.run(["psql", os.environ["DATABASE_URL"], "-q", "-v", "ON_ERROR_STOP=1", "-c", fill], check=True)
+    sql(FILL.format(students=students))
     return opened
 
 

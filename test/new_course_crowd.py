@@ -3,8 +3,8 @@
 import time
 from concurrent.futures import ThreadPoolExecutor
 
-from busy_school import add_course, promptly, put_in_use, token_of
-from service import call, running
+from busy_school import add_course, put_in_use
+from service import call, promptly, running, token_of
 
 with running():
     other = put_in_use(students=300, assignments=40)

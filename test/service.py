@@ -27,11 +27,17 @@ def call(token, method, path, body=None, timeout=60):
         return json.loads(reply.read() or "null", parse_float=Fraction)
 
 
-def timed(token, method, path, body=None):
+def timed(token, method, path, body=None, timeout=60):
+    """Like `call`, but prints how long it took."""
     began = time.monotonic()
-    reply = call(token, method, path, body)
-    print(f"{time.monotonic() - began:6.2f} s  {method} {path}", flush=True)
-    return reply
+    try:
+        return call(token, method, path, body, timeout)
+    finally:
+        print(f"{time.monotonic() - began:6.2f} s  {method} {path}", flush=True)
+
+
+def promptly(token, method, path, body=None):
+    return timed(token, method, path, body, timeout=10)
 
 
 def all_items(token, path):
@@ -44,10 +50,14 @@ def all_items(token, path):
     return items
 
 
+def token_of(account):
+    return call(ADMIN, "POST", f"/accounts/{account}/token")["token"]
+
+
 def add_person(name, role="member"):
     """Returns their id and their token."""
     account = call(ADMIN, "POST", "/accounts", {"name": name, "role": role})["id"]
-    return account, call(ADMIN, "POST", f"/accounts/{account}/token")["token"]
+    return account, token_of(account)
 
 
 def open_course(categories):

@@ -1,6 +1,7 @@
 #!/usr/bin/env python3
 """A large course's routes answer promptly, whatever Postgres last learned about the tables."""
-from busy_school import add_course, analyze, end_term_promptly, put_in_use, sql, stop_upkeep
+from busy_school import add_course, end_term_promptly, put_in_use
+from postgres import analyze, sql, stop_upkeep
 from service import running
 
 

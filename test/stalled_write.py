@@ -2,9 +2,9 @@
 """A write at the same time as a closing either counts before the grades are final, or is refused."""
 from concurrent.futures import ThreadPoolExecutor
 
-from busy_school import locked, wait_for_stalls
 from large_course import open_large_course
 from service import call, running
+from stalls import locked, wait_for_stalls
 
 CLOSING = ("PUT", "closing", {})
 
