@@ -3,7 +3,8 @@
 
 To run it, copy it to test/ for `stet test --scripts --only largest_new_course`.
 """
-from busy_school import add_course, end_term_promptly, put_in_use
+from courses import add_course, put_in_use
+from end_of_term import end_term_promptly
 from service import running
 
 with running():

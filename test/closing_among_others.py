@@ -3,7 +3,7 @@
 import itertools
 from concurrent.futures import ThreadPoolExecutor, wait
 
-from busy_school import add_course, final_grades
+from courses import add_course, final_grades
 from postgres import analyze, sql
 from service import add_person, call, promptly, running, timed
 
@@ -18,7 +18,7 @@ def release_or_withhold(n):
 
 
 def enroll(_):
-    promptly(other.teacher, "PUT", f"{other.path}/students/{add_person('Sam')[0]}", {"section_id": other.section})
+    promptly(other.teacher, "PUT", f"{other.path}/students/{add_person('Sam')[0]}", {"section_id": other.sections[0]})
 
 
 with running():

@@ -6,7 +6,7 @@ import socket
 import time
 from concurrent.futures import ThreadPoolExecutor
 
-from busy_school import add_course
+from courses import add_course
 from postgres import analyze, sql
 from service import ADMIN, add_person, call, promptly, running
 from stalls import STALLED, locked, wait_for_stalls

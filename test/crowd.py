@@ -2,8 +2,9 @@
 """Many requests at once each get the answer that one gets alone, and leave room for other people's."""
 from concurrent.futures import ThreadPoolExecutor
 
-from large_course import FINAL_DECIDES, all_reads, open_large_course
+from courses import FINAL_DECIDES, add_large_course
 from postgres import sql
+from routes import all_reads
 from service import call, running
 
 # The server has 16 connections to its database, so a crowd could take them all.
@@ -28,11 +29,11 @@ def check_crowd(token, path):
 
 
 with running():
-    course, teacher, head = open_large_course(1000, FINAL_DECIDES)
+    course = add_large_course(1000, FINAL_DECIDES)
 
     # A comparison keeps its connection for seconds, and anyone who finds none free has to wait.
-    held = check_crowd(head, f"{course}/distribution")
+    held = check_crowd(course.head, f"{course.path}/distribution")
     assert 1 <= held <= 8, f"comparisons held {held} connections"
 
-    for path in all_reads(teacher):
-        check_crowd(teacher, path)
+    for path in all_reads(course):
+        check_crowd(course.teacher, path)

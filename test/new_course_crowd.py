@@ -3,7 +3,7 @@
 import time
 from concurrent.futures import ThreadPoolExecutor
 
-from busy_school import add_course, put_in_use
+from courses import add_course, put_in_use
 from service import call, promptly, running, token_of
 
 with running():

@@ -1,6 +1,6 @@
 #!/usr/bin/env python3
 """A new course of 5,000 students with every score, in a database that's in use, ends its term."""
-from busy_school import add_course, final_grades, put_in_use
+from courses import add_course, final_grades, put_in_use
 from service import promptly, running
 
 with running():

@@ -60,14 +60,6 @@ def add_person(name, role="member"):
     return account, token_of(account)
 
 
-def open_course(categories):
-    """Returns the course's path, its teacher's token and its head's."""
-    (_, teacher), (head_id, head) = add_person("Tess", "teacher"), add_person("Hana")
-    department = call(ADMIN, "POST", "/departments", {"name": "Math", "head_id": head_id})
-    course = {"department_id": department["id"], "title": "Algebra", "categories": categories}
-    return f"/courses/{call(teacher, 'POST', '/courses', course)['id']}", teacher, head
-
-
 @contextlib.contextmanager
 def running(under=()):
     """`under` is a command that runs the program."""

@@ -5,7 +5,8 @@ import shutil
 import sys
 from pathlib import Path
 
-from large_course import FINAL_DECIDES, all_reads, open_large_course
+from courses import FINAL_DECIDES, add_large_course
+from routes import all_reads
 from service import call, running
 
 if shutil.which("valgrind") is None:
@@ -13,8 +14,8 @@ if shutil.which("valgrind") is None:
     sys.exit()
 
 with running(under=["valgrind", "--quiet", "--tool=none"]):
-    course, teacher, _ = open_large_course(300, FINAL_DECIDES)
-    listed = call(teacher, "GET", f"{course}/grades?target=62")["items"]
+    course = add_large_course(300, FINAL_DECIDES)
+    listed = call(course.teacher, "GET", f"{course.path}/grades?target=62")["items"]
     assert [each["final_exam"]["status"] for each in listed] == ["needed"] * 100
-    for path in all_reads(teacher):
-        call(teacher, "GET", path)
+    for path in all_reads(course):
+        call(course.teacher, "GET", path)

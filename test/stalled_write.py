@@ -2,7 +2,7 @@
 """A write at the same time as a closing either counts before the grades are final, or is refused."""
 from concurrent.futures import ThreadPoolExecutor
 
-from large_course import open_large_course
+from courses import add_large_course
 from service import call, running
 from stalls import locked, wait_for_stalls
 
@@ -10,7 +10,7 @@ CLOSING = ("PUT", "closing", {})
 
 
 def send(method, route, body=None):
-    return call(teacher, method, f"{course}/{route}", body)
+    return call(course.teacher, method, f"{course.path}/{route}", body)
 
 
 def overlap(row, first, second):
@@ -44,7 +44,7 @@ def check_stalled(row, *write, leaves_it_ready=True):
 
 
 with running():
-    course, teacher, _ = open_large_course(3)
+    course = add_large_course(3)
     score = "score where assignment_id = 1 and student_id = 4"
     check_stalled(score, "PUT", "assignments/1/scores/4", {"status": "missing"})
     check_stalled(score, "DELETE", "assignments/1/scores/4", leaves_it_ready=False)

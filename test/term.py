@@ -9,8 +9,9 @@ import random
 from concurrent.futures import ThreadPoolExecutor
 from fractions import Fraction
 
+from courses import open_course
 from figures import check_comparison, model_entry, round_down
-from service import add_person, call, open_course, running
+from service import add_person, call, running
 
 rng = random.Random(1)
 CATEGORIES = [
@@ -141,7 +142,7 @@ def random_mark(assignment):
 def grade_section(section):
     for student in section["students"]:
         for assignment, mark in student["marks"].items():
-            path = f"{course}/assignments/{assignment}/scores/{student['id']}"
+            path = f"{course.path}/assignments/{assignment}/scores/{student['id']}"
             call(section["assistant"], "PUT", path, mark)
 
 
@@ -156,12 +157,12 @@ def compare_distributions():
             for section in sections
             for student in section["students"]
         ]
-        check_comparison(call(token, "GET", f"{course}/distribution{query}"), students)
+        check_comparison(call(token, "GET", f"{course.path}/distribution{query}"), students)
 
 
 def add_student(section, marks):
     student, token = add_person("Sam")
-    call(teacher, "PUT", f"{course}/students/{student}", {"section_id": section["id"]})
+    call(teacher, "PUT", f"{course.path}/students/{student}", {"section_id": section["id"]})
     section["students"].append({"id": student, "token": token, "marks": marks, "standing": "running"})
 
 
@@ -172,14 +173,14 @@ def random_marks():
 def set_rounding(is_on):
     global rounds_grades
     rounds_grades = is_on
-    call(teacher, "PATCH", course, {"rounds_grades": is_on})
+    call(teacher, "PATCH", course.path, {"rounds_grades": is_on})
 
 
 def compare_with_model(targets=(30, 70)):
     """Checks every student's figures, and returns the kinds of outlook that came up."""
     outlooks = set()
     for section in sections:
-        listed = call(section["assistant"], "GET", f"{course}/grades?scores=all")["items"]
+        listed = call(section["assistant"], "GET", f"{course.path}/grades?scores=all")["items"]
         assert len(listed) == len(section["students"])
         for student, summary in zip(section["students"], listed):
             assert summary["grade"] == model_grade(assignments, student["marks"]), student
@@ -187,7 +188,7 @@ def compare_with_model(targets=(30, 70)):
 
             seen = released_marks(student)
             target = rng.randint(*targets)
-            report = call(student["token"], "GET", f"{course}/grades/{student['id']}?target={target}")
+            report = call(student["token"], "GET", f"{course.path}/grades/{student['id']}?target={target}")
             assert report["grade"] == model_grade(assignments, seen), student
             assert report["final_exam"] == model_outlook(assignments, seen, target), student
             assert report["categories"] == [model_subtotal(each, seen) for each in CATEGORIES], student
@@ -200,24 +201,25 @@ def compare_with_model(targets=(30, 70)):
 
 
 with running():
-    course, teacher, head = open_course(CATEGORIES)
+    course = open_course(CATEGORIES)
+    teacher, head = course.teacher, course.head
     assignments = []
-    for category, stored in zip(CATEGORIES, call(teacher, "GET", f"{course}/categories")["categories"]):
+    for category, stored in zip(CATEGORIES, call(teacher, "GET", f"{course.path}/categories")["categories"]):
         category["id"] = stored["id"]
         for number in range(4):
             is_final = category["name"] == "Exams" and number == 3
             possible = 2 if is_final else rng.choice([0.75, 1, 3, 10, 100])
             new = {"category_id": stored["id"], "title": f"{category['name']} {number}", "points_possible": possible}
-            assignments.append(call(teacher, "POST", f"{course}/assignments", {**new, "is_final": is_final}))
+            assignments.append(call(teacher, "POST", f"{course.path}/assignments", {**new, "is_final": is_final}))
     released = {a["id"] for a in assignments if not a["is_final"] and rng.random() < 0.75}
     for assignment in released:
-        call(teacher, "PUT", f"{course}/assignments/{assignment}/release")
+        call(teacher, "PUT", f"{course.path}/assignments/{assignment}/release")
 
     sections = []
     for name in "ABCD":
-        section = call(teacher, "POST", f"{course}/sections", {"name": name})["id"]
+        section = call(teacher, "POST", f"{course.path}/sections", {"name": name})["id"]
         assistant_id, assistant = add_person("Ada")
-        call(teacher, "PUT", f"{course}/sections/{section}/assistants/{assistant_id}")
+        call(teacher, "PUT", f"{course.path}/sections/{section}/assistants/{assistant_id}")
         sections.append({"id": section, "name": name, "assistant": assistant, "students": []})
         for number in range(20):
             marks = random_marks()
@@ -240,14 +242,14 @@ with running():
     # a very low target to be secured, or a very high one to be out of reach.
     for category in CATEGORIES:
         category["more_to_come"] = True
-        call(teacher, "PUT", f"{course}/categories", {"categories": CATEGORIES})
+        call(teacher, "PUT", f"{course.path}/categories", {"categories": CATEGORIES})
         assert compare_with_model(targets=(0, 100)) == with_open_work
         category["more_to_come"] = False
 
     # So is a category with no assignments.
     CATEGORIES[0]["weight"] -= 10
     CATEGORIES.append({"name": "Project", "weight": 10, "drops_one": True, "late_penalty_per_day": 0})
-    saved = call(teacher, "PUT", f"{course}/categories", {"categories": CATEGORIES})
+    saved = call(teacher, "PUT", f"{course.path}/categories", {"categories": CATEGORIES})
     CATEGORIES[-1]["id"] = saved["categories"][-1]["id"]
     assert compare_with_model() == with_open_work
 
@@ -261,24 +263,24 @@ with running():
     # Withdrawing them one by one passes through 201, 200 and 199, and shifts the batches each time.
     for section in sections + sections[:2]:
         leaver = section["students"].pop(rng.randrange(20))
-        call(teacher, "DELETE", f"{course}/students/{leaver['id']}")
+        call(teacher, "DELETE", f"{course.path}/students/{leaver['id']}")
         compare_distributions()
 
     # The term ends with a project that nobody has marked, and with letters of the teacher's own.
     project = {"category_id": CATEGORIES[-1]["id"], "title": "Project", "points_possible": 10}
-    assignments.append(call(teacher, "POST", f"{course}/assignments", project))
+    assignments.append(call(teacher, "POST", f"{course.path}/assignments", project))
     released = {a["id"] for a in assignments}
     for assignment in released:
-        call(teacher, "PUT", f"{course}/assignments/{assignment}/release")
+        call(teacher, "PUT", f"{course.path}/assignments/{assignment}/release")
     LETTERS = {"Honors": 55, "Merit": 42.5, "Pass": 30.25, "Fail": 0}
-    call(teacher, "PATCH", course, {"letters": [{"letter": letter, "from": n} for letter, n in LETTERS.items()]})
+    call(teacher, "PATCH", course.path, {"letters": [{"letter": letter, "from": n} for letter, n in LETTERS.items()]})
 
     # Some students get more time, and then fewer of them do.
     enrolled = sorted(((s, section) for section in sections for s in section["students"]), key=lambda e: e[0]["id"])
     given_time = rng.sample([student["id"] for student, _ in enrolled], 30)
 
     def close_and_compare(incomplete):
-        call(teacher, "PUT", f"{course}/closing", {"incomplete": incomplete, "unmarked": "missing"})
+        call(teacher, "PUT", f"{course.path}/closing", {"incomplete": incomplete, "unmarked": "missing"})
         entries = []
         for student, section in enrolled:
             standing = student["standing"] = "incomplete" if student["id"] in incomplete else "final"
@@ -286,15 +288,15 @@ with running():
                 student["marks"] = {a: student["marks"].get(a, {"status": "missing"}) for a in released}
             grade = model_grade(assignments, student["marks"])
             entries.append(model_entry(student["id"], "Sam", section["name"], grade, model_letter(grade), standing))
-        assert call(teacher, "GET", f"{course}/final-grades") == entries
-        assert call(teacher, "GET", f"{course}/closing")["incomplete"] == sorted(incomplete)
+        assert call(teacher, "GET", f"{course.path}/final-grades") == entries
+        assert call(teacher, "GET", f"{course.path}/closing")["incomplete"] == sorted(incomplete)
 
     close_and_compare(given_time)
     close_and_compare(given_time[:10])
     compare_with_model()
 
     # The teacher reopens the course to round its grades. Two of the letters begin between whole percents.
-    call(teacher, "DELETE", f"{course}/closing")
+    call(teacher, "DELETE", f"{course.path}/closing")
     set_rounding(True)
     close_and_compare(given_time[:10])
     compare_with_model()
