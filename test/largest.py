@@ -5,7 +5,7 @@ import urllib.error
 from concurrent.futures import ThreadPoolExecutor
 
 from courses import add_large_course
-from figures import check_comparison, model_entry
+from model import check_comparison, model_entry
 from service import add_person, all_items, call, running, timed
 
 

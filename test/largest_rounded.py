@@ -4,7 +4,7 @@ import math
 from fractions import Fraction
 
 from courses import FINAL_DECIDES, add_large_course
-from figures import check_comparison
+from model import check_comparison
 from service import call, running, timed
 
 with running():

@@ -1,133 +1,13 @@
 #!/usr/bin/env python3
-"""A term of random scores, entered by four assistants at once, and checked against a plain model.
-
-The model uses exact fractions, tries every combination of drops, and tries every mark on the final.
-"""
-import itertools
-import math
+"""A term of random scores, entered by four assistants at once, and checked against model.py."""
 import random
 from concurrent.futures import ThreadPoolExecutor
-from fractions import Fraction
 
 from courses import open_course
-from figures import check_comparison, model_entry, round_down
+from model import CourseModel, check_comparison, model_entry
 from service import add_person, call, running
 
 rng = random.Random(1)
-CATEGORIES = [
-    {"name": "Homework", "weight": 27.5, "drops_one": True, "late_penalty_per_day": 12.5},
-    {"name": "Quizzes", "weight": 22.5, "drops_one": False, "late_penalty_per_day": 33},
-    {"name": "Exams", "weight": 50, "drops_one": True, "late_penalty_per_day": 0},
-]
-LETTERS = {"A": 90, "B": 80, "C": 70, "D": 60, "F": 0}
-rounds_grades = False
-
-
-def earned(mark, possible, category):
-    daily = possible * Fraction(category["late_penalty_per_day"]) / 100
-    return max(Fraction(mark.get("points", 0)) - round_down(daily * mark.get("days_late", 0)), 0)
-
-
-def graded(points):
-    return {"status": "graded", "points": points}
-
-
-def is_empty(category, assignments):
-    return all(a["category_id"] != category["id"] for a in assignments)
-
-
-def is_open(category, assignments):
-    return category.get("more_to_come", False) or is_empty(category, assignments)
-
-
-def model_grade(assignments, marks, open_counts_as=None):
-    weights, options = [], []
-    for category in CATEGORIES:
-        if is_open(category, assignments) and open_counts_as is not None:
-            weights.append(Fraction(category["weight"]))
-            options.append([open_counts_as])
-            continue
-        counted = [
-            (earned(marks[a["id"]], a["points_possible"], category), a)
-            for a in assignments
-            if a["category_id"] == category["id"]
-            and a["id"] in marks
-            and marks[a["id"]]["status"] != "excused"
-        ]
-        if not counted:
-            continue
-        kept = [counted]
-        if category["drops_one"] and len(counted) > 1:
-            kept += [[c for c in counted if c is not out] for out in counted if not out[1]["is_final"]]
-        weights.append(Fraction(category["weight"]))
-        options.append([sum(e for e, _ in k) / sum(a["points_possible"] for _, a in k) for k in kept])
-    if not weights:
-        return None
-    best = max(sum(w * r for w, r in zip(weights, ratios)) for ratios in itertools.product(*options))
-    exact = 100 * best / sum(weights)
-    return math.floor(exact + Fraction(1, 2)) if rounds_grades else round_down(exact)
-
-
-def model_letter(grade):
-    return None if grade is None else max((start, letter) for letter, start in LETTERS.items() if start <= grade)[1]
-
-
-def model_outlook(assignments, marks, target):
-    final = next(a for a in assignments if a["is_final"])
-    if final["id"] in marks:
-        return {"status": "already_marked"}
-    unmarked = [a for a in assignments if a["id"] not in marks]
-    zeros = {a["id"]: graded(0) for a in unmarked}
-    if model_grade(assignments, {**marks, **zeros}, open_counts_as=0) >= target:
-        return {"status": "secured"}
-    full_marks = {a["id"]: graded(a["points_possible"]) for a in unmarked}
-    best = model_grade(assignments, {**marks, **full_marks}, open_counts_as=1)
-    if best < target:
-        return {"status": "out_of_reach", "best_grade": best}
-
-    tries = (Fraction(hundredths, 100) for hundredths in range(int(final["points_possible"] * 100) + 1))
-    enough = (p for p in tries if model_grade(assignments, {**marks, final["id"]: graded(p)}) >= target)
-    has_open_work = unmarked != [final] or any(is_open(category, assignments) for category in CATEGORIES)
-    status = "estimate" if has_open_work else "needed"
-    return {"status": status, "points": next(enough, None), "points_possible": final["points_possible"]}
-
-
-def model_subtotal(category, marks):
-    work = [a for a in assignments if a["category_id"] == category["id"]]
-    points = {
-        a["id"]: earned(marks[a["id"]], a["points_possible"], category)
-        for a in work
-        if a["id"] in marks and marks[a["id"]]["status"] != "excused"
-    }
-
-    def totals(dropped):
-        kept = [a for a in work if a["id"] in points and a is not dropped]
-        return sum(points[a["id"]] for a in kept), sum(a["points_possible"] for a in kept)
-
-    # `max` returns the first of those that tie, so dropping nothing comes last.
-    droppable = [a for a in work if a["id"] in points and not a["is_final"]]
-    can_drop = category["drops_one"] and len(points) > 1
-    dropped = max(droppable + [None], key=lambda a: Fraction(*totals(a))) if can_drop else None
-    total, possible = totals(dropped)
-    return {
-        "category_id": category["id"],
-        "name": category["name"],
-        "weight": category["weight"],
-        "earned": total,
-        "possible": possible,
-        "percent": round_down(100 * Fraction(total, possible)) if points else None,
-        "work": [
-            {
-                "assignment_id": a["id"],
-                "title": a["title"],
-                "points_possible": a["points_possible"],
-                "score": marks.get(a["id"]),
-                "earned": points.get(a["id"]),
-                "is_dropped": a is dropped,
-            }
-            for a in work
-        ],
-    }
 
 
 def random_mark(assignment):
@@ -139,164 +19,229 @@ def random_mark(assignment):
     )
 
 
-def grade_section(section):
-    for student in section["students"]:
-        for assignment, mark in student["marks"].items():
-            path = f"{course.path}/assignments/{assignment}/scores/{student['id']}"
-            call(section["assistant"], "PUT", path, mark)
-
-
-def released_marks(student):
-    return {a: mark for a, mark in student["marks"].items() if a in released}
-
-
-def compare_distributions():
-    for token, query, marks_of in [(head, "", released_marks), (teacher, "?scores=all", lambda s: s["marks"])]:
-        students = [
-            {"section_id": section["id"], "grade": model_grade(assignments, marks_of(student))}
-            for section in sections
-            for student in section["students"]
-        ]
-        check_comparison(call(token, "GET", f"{course.path}/distribution{query}"), students)
-
-
-def add_student(section, marks):
-    student, token = add_person("Sam")
-    call(teacher, "PUT", f"{course.path}/students/{student}", {"section_id": section["id"]})
-    section["students"].append({"id": student, "token": token, "marks": marks, "standing": "running"})
-
-
-def random_marks():
+def random_marks(assignments):
     return {a["id"]: random_mark(a) for a in assignments if rng.random() < 0.8}
 
 
-def set_rounding(is_on):
-    global rounds_grades
-    rounds_grades = is_on
-    call(teacher, "PATCH", course.path, {"rounds_grades": is_on})
+class Term:
+    """A course on the server, beside its model and what has been entered in it."""
+
+    def __init__(self, categories):
+        self.course = open_course(categories)
+        self.model = CourseModel(categories)
+        self.released = set()
+        self.sections = []
+        self.note_ids(self.send("GET", "/categories"))
+
+    def send(self, method, route, body=None, token=None):
+        """The teacher sends it, unless there's a token."""
+        return call(token or self.course.teacher, method, self.course.path + route, body)
+
+    def note_ids(self, listed):
+        for category, stored in zip(self.model.categories, listed["categories"]):
+            category["id"] = stored["id"]
+
+    def save_categories(self):
+        self.note_ids(self.send("PUT", "/categories", {"categories": self.model.categories}))
+
+    def set_rounding(self, is_on):
+        self.model.rounds_grades = is_on
+        self.send("PATCH", "", {"rounds_grades": is_on})
+
+    def set_letters(self, letters):
+        self.model.letters = letters
+        self.send("PATCH", "", {"letters": [{"letter": letter, "from": n} for letter, n in letters.items()]})
+
+    def assign(self, category, title, possible, **more):
+        new = {"category_id": category["id"], "title": title, "points_possible": possible, **more}
+        self.model.assignments.append(self.send("POST", "/assignments", new))
+
+    def release(self, assignments):
+        for assignment in assignments:
+            self.released.add(assignment["id"])
+            self.send("PUT", f"/assignments/{assignment['id']}/release")
+
+    def add_section(self, name):
+        section = self.send("POST", "/sections", {"name": name})["id"]
+        assistant_id, assistant = add_person("Ada")
+        self.send("PUT", f"/sections/{section}/assistants/{assistant_id}")
+        self.sections.append({"id": section, "name": name, "assistant": assistant, "students": []})
+        return self.sections[-1]
+
+    def add_student(self, section, marks):
+        """The server doesn't have their marks until `enter_scores`."""
+        student, token = add_person("Sam")
+        self.send("PUT", f"/students/{student}", {"section_id": section["id"]})
+        section["students"].append({"id": student, "token": token, "marks": marks, "standing": "running"})
+
+    def enrolled(self):
+        """Returns each student with their section, in order of id."""
+        pairs = [(student, section) for section in self.sections for student in section["students"]]
+        return sorted(pairs, key=lambda pair: pair[0]["id"])
+
+    def released_marks(self, student):
+        return {a: mark for a, mark in student["marks"].items() if a in self.released}
+
+    def enter_scores(self):
+        def grade_section(section):
+            for student in section["students"]:
+                for assignment, mark in student["marks"].items():
+                    self.send("PUT", f"/assignments/{assignment}/scores/{student['id']}", mark, section["assistant"])
+
+        with ThreadPoolExecutor(len(self.sections)) as pool:
+            list(pool.map(grade_section, self.sections))
+
+    def close(self, incomplete):
+        self.send("PUT", "/closing", {"incomplete": incomplete, "unmarked": "missing"})
+        for student, _ in self.enrolled():
+            student["standing"] = "incomplete" if student["id"] in incomplete else "final"
+            if student["standing"] == "final":
+                student["marks"] = {a: student["marks"].get(a, {"status": "missing"}) for a in self.released}
 
 
-def compare_with_model(targets=(30, 70)):
+# ## Comparing the server with the model
+
+def compare_distributions(term):
+    for token, query, marks_of in [
+        (term.course.head, "", term.released_marks),
+        (term.course.teacher, "?scores=all", lambda student: student["marks"]),
+    ]:
+        students = [
+            {"section_id": section["id"], "grade": term.model.grade(marks_of(student))}
+            for student, section in term.enrolled()
+        ]
+        check_comparison(term.send("GET", f"/distribution{query}", token=token), students)
+
+
+def compare_with_model(term, targets=(30, 70)):
     """Checks every student's figures, and returns the kinds of outlook that came up."""
-    outlooks = set()
-    for section in sections:
-        listed = call(section["assistant"], "GET", f"{course.path}/grades?scores=all")["items"]
+    model, outlooks = term.model, set()
+    for section in term.sections:
+        listed = term.send("GET", "/grades?scores=all", token=section["assistant"])["items"]
         assert len(listed) == len(section["students"])
         for student, summary in zip(section["students"], listed):
-            assert summary["grade"] == model_grade(assignments, student["marks"]), student
-            assert summary["final_exam"] == model_outlook(assignments, student["marks"], 60), student
+            assert summary["grade"] == model.grade(student["marks"]), student
+            assert summary["final_exam"] == model.outlook(student["marks"], 60), student
 
-            seen = released_marks(student)
+            seen = term.released_marks(student)
             target = rng.randint(*targets)
-            report = call(student["token"], "GET", f"{course.path}/grades/{student['id']}?target={target}")
-            assert report["grade"] == model_grade(assignments, seen), student
-            assert report["final_exam"] == model_outlook(assignments, seen, target), student
-            assert report["categories"] == [model_subtotal(each, seen) for each in CATEGORIES], student
+            report = term.send("GET", f"/grades/{student['id']}?target={target}", token=student["token"])
+            assert report["grade"] == model.grade(seen), student
+            assert report["final_exam"] == model.outlook(seen, target), student
+            assert report["categories"] == [model.subtotal(each, seen) for each in model.categories], student
             for shown in [report, summary]:
-                assert shown["letter"] == model_letter(shown["grade"]), student
+                assert shown["letter"] == model.letter(shown["grade"]), student
                 assert shown["standing"] == student["standing"], student
             outlooks |= {report["final_exam"]["status"], summary["final_exam"]["status"]}
-    compare_distributions()
+    compare_distributions(term)
     return outlooks
 
 
-with running():
-    course = open_course(CATEGORIES)
-    teacher, head = course.teacher, course.head
-    assignments = []
-    for category, stored in zip(CATEGORIES, call(teacher, "GET", f"{course.path}/categories")["categories"]):
-        category["id"] = stored["id"]
+def close_and_compare(term, incomplete):
+    term.close(incomplete)
+    entries = []
+    for student, section in term.enrolled():
+        grade = term.model.grade(student["marks"])
+        letter = term.model.letter(grade)
+        entries.append(model_entry(student["id"], "Sam", section["name"], grade, letter, student["standing"]))
+    assert term.send("GET", "/final-grades") == entries
+    assert term.send("GET", "/closing")["incomplete"] == sorted(incomplete)
+
+
+# ## The story
+
+WITH_OPEN_WORK = {"secured", "out_of_reach", "estimate", "already_marked"}
+
+
+def begin_term():
+    term = Term([
+        {"name": "Homework", "weight": 27.5, "drops_one": True, "late_penalty_per_day": 12.5},
+        {"name": "Quizzes", "weight": 22.5, "drops_one": False, "late_penalty_per_day": 33},
+        {"name": "Exams", "weight": 50, "drops_one": True, "late_penalty_per_day": 0},
+    ])
+    for category in term.model.categories:
         for number in range(4):
             is_final = category["name"] == "Exams" and number == 3
             possible = 2 if is_final else rng.choice([0.75, 1, 3, 10, 100])
-            new = {"category_id": stored["id"], "title": f"{category['name']} {number}", "points_possible": possible}
-            assignments.append(call(teacher, "POST", f"{course.path}/assignments", {**new, "is_final": is_final}))
-    released = {a["id"] for a in assignments if not a["is_final"] and rng.random() < 0.75}
-    for assignment in released:
-        call(teacher, "PUT", f"{course.path}/assignments/{assignment}/release")
+            term.assign(category, f"{category['name']} {number}", possible, is_final=is_final)
+    assignments = term.model.assignments
+    term.release([a for a in assignments if not a["is_final"] and rng.random() < 0.75])
 
-    sections = []
     for name in "ABCD":
-        section = call(teacher, "POST", f"{course.path}/sections", {"name": name})["id"]
-        assistant_id, assistant = add_person("Ada")
-        call(teacher, "PUT", f"{course.path}/sections/{section}/assistants/{assistant_id}")
-        sections.append({"id": section, "name": name, "assistant": assistant, "students": []})
+        section = term.add_section(name)
         for number in range(20):
-            marks = random_marks()
+            marks = random_marks(assignments)
             if number >= 15:  # These have only the final left, so nothing is open to their assistant.
                 marks = {a["id"]: random_mark(a) for a in assignments if not a["is_final"]}
-            add_student(sections[-1], marks)
+            term.add_student(section, marks)
+    term.enter_scores()
+    return term
 
-    with ThreadPoolExecutor(len(sections)) as pool:
-        list(pool.map(grade_section, sections))
 
-    with_open_work = {"secured", "out_of_reach", "estimate", "already_marked"}
-    assert compare_with_model() == with_open_work | {"needed"}
+def try_rounding(term):
+    assert compare_with_model(term) == WITH_OPEN_WORK | {"needed"}
+    term.set_rounding(True)
+    assert compare_with_model(term) == WITH_OPEN_WORK | {"needed"}
+    term.set_rounding(False)
 
-    # The same scores, while the course rounds its grades. It's turned off again for what follows.
-    set_rounding(True)
-    assert compare_with_model() == with_open_work | {"needed"}
-    set_rounding(False)
 
+def try_open_categories(term):
     # A category with more to come is open to everyone. The last of these holds the final. It then takes
     # a very low target to be secured, or a very high one to be out of reach.
-    for category in CATEGORIES:
+    categories = term.model.categories
+    for category in categories:
         category["more_to_come"] = True
-        call(teacher, "PUT", f"{course.path}/categories", {"categories": CATEGORIES})
-        assert compare_with_model(targets=(0, 100)) == with_open_work
+        term.save_categories()
+        assert compare_with_model(term, targets=(0, 100)) == WITH_OPEN_WORK
         category["more_to_come"] = False
 
     # So is a category with no assignments.
-    CATEGORIES[0]["weight"] -= 10
-    CATEGORIES.append({"name": "Project", "weight": 10, "drops_one": True, "late_penalty_per_day": 0})
-    saved = call(teacher, "PUT", f"{course.path}/categories", {"categories": CATEGORIES})
-    CATEGORIES[-1]["id"] = saved["categories"][-1]["id"]
-    assert compare_with_model() == with_open_work
+    categories[0]["weight"] -= 10
+    categories.append({"name": "Project", "weight": 10, "drops_one": True, "late_penalty_per_day": 0})
+    term.save_categories()
+    assert compare_with_model(term) == WITH_OPEN_WORK
 
+
+def try_several_batches(term):
     # The server reads 100 students at a time. These fill a third batch, and mix the sections in each.
     for number in range(125):
-        add_student(rng.choice(sections), {} if number % 25 == 0 else random_marks())
-    with ThreadPoolExecutor(len(sections)) as pool:
-        list(pool.map(grade_section, sections))
-    compare_distributions()
+        term.add_student(rng.choice(term.sections), {} if number % 25 == 0 else random_marks(term.model.assignments))
+    term.enter_scores()
+    compare_distributions(term)
 
     # Withdrawing them one by one passes through 201, 200 and 199, and shifts the batches each time.
-    for section in sections + sections[:2]:
+    for section in term.sections + term.sections[:2]:
         leaver = section["students"].pop(rng.randrange(20))
-        call(teacher, "DELETE", f"{course.path}/students/{leaver['id']}")
-        compare_distributions()
+        term.send("DELETE", f"/students/{leaver['id']}")
+        compare_distributions(term)
 
-    # The term ends with a project that nobody has marked, and with letters of the teacher's own.
-    project = {"category_id": CATEGORIES[-1]["id"], "title": "Project", "points_possible": 10}
-    assignments.append(call(teacher, "POST", f"{course.path}/assignments", project))
-    released = {a["id"] for a in assignments}
-    for assignment in released:
-        call(teacher, "PUT", f"{course.path}/assignments/{assignment}/release")
-    LETTERS = {"Honors": 55, "Merit": 42.5, "Pass": 30.25, "Fail": 0}
-    call(teacher, "PATCH", course.path, {"letters": [{"letter": letter, "from": n} for letter, n in LETTERS.items()]})
+
+def end_term(term):
+    # It ends with a project that nobody has marked, and with letters of the teacher's own.
+    term.assign(term.model.categories[-1], "Project", 10)
+    term.release(term.model.assignments)
+    term.set_letters({"Honors": 55, "Merit": 42.5, "Pass": 30.25, "Fail": 0})
 
     # Some students get more time, and then fewer of them do.
-    enrolled = sorted(((s, section) for section in sections for s in section["students"]), key=lambda e: e[0]["id"])
-    given_time = rng.sample([student["id"] for student, _ in enrolled], 30)
-
-    def close_and_compare(incomplete):
-        call(teacher, "PUT", f"{course.path}/closing", {"incomplete": incomplete, "unmarked": "missing"})
-        entries = []
-        for student, section in enrolled:
-            standing = student["standing"] = "incomplete" if student["id"] in incomplete else "final"
-            if standing == "final":
-                student["marks"] = {a: student["marks"].get(a, {"status": "missing"}) for a in released}
-            grade = model_grade(assignments, student["marks"])
-            entries.append(model_entry(student["id"], "Sam", section["name"], grade, model_letter(grade), standing))
-        assert call(teacher, "GET", f"{course.path}/final-grades") == entries
-        assert call(teacher, "GET", f"{course.path}/closing")["incomplete"] == sorted(incomplete)
-
-    close_and_compare(given_time)
-    close_and_compare(given_time[:10])
-    compare_with_model()
+    given_time = rng.sample([student["id"] for student, _ in term.enrolled()], 30)
+    close_and_compare(term, given_time)
+    close_and_compare(term, given_time[:10])
+    compare_with_model(term)
 
     # The teacher reopens the course to round its grades. Two of the letters begin between whole percents.
-    call(teacher, "DELETE", f"{course.path}/closing")
-    set_rounding(True)
-    close_and_compare(given_time[:10])
-    compare_with_model()
+    term.send("DELETE", "/closing")
+    term.set_rounding(True)
+    close_and_compare(term, given_time[:10])
+    compare_with_model(term)
+
+
+def main():
+    term = begin_term()
+    try_rounding(term)
+    try_open_categories(term)
+    try_several_batches(term)
+    end_term(term)
+
+
+with running():
+    main()
