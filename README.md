@@ -1,21 +1,28 @@
 # gradebook
 
-An HTTP service for course grades, which keeps its data in Postgres. It weights categories, applies
-late penalties, drops the score that hurts most, and tells students what they need on the final.
-At the end of a term it makes the grades final, and lists them for the registrar.
-NOTES.md has the choices that were made where SPEC.md is silent.
+This is an HTTP service that keeps a school's course grades in Postgres. A teacher sets up a course whose
+categories, such as homework and exams, count for different shares of the grade. Assistants enter scores
+for their own sections. The service applies late penalties, drops the score that hurts most, and tells each
+student their running grade and the mark that they need on the final. A department's head can compare a
+course's sections. At the end of a term, the teacher makes the grades final and gets a list for the registrar.
 
-## Running it
+NOTES.md has the rules that must always hold, and the smaller ones that this page leaves out. If you're going
+to change the code, begin with AGENTS.md.
 
-`stet build` writes tmp/main. Give it an admin's token of 16 bytes or more, and `DATABASE_URL` for
-Postgres 14 or later. It creates its own tables, and listens on `HOST` and `PORT` (127.0.0.1:8080).
-Several copies can share a database if they're the same build, so stop the older ones when you upgrade.
-Without a `DATABASE_URL`, this starts a development database:
+## Trying it
 
-    export ADMIN_TOKEN=$(openssl rand -hex 16)
-    kit/bin/with-database tmp/main &
+You need Stet, Postgres 14 or later, Bash and curl 7.82 or later. Run these commands in the project's folder,
+with no `DATABASE_URL` set. They build the server, and start it on a development database.
 
-On a new database, this sets up a course and grades one student:
+```sh
+stet build
+export ADMIN_TOKEN=$(openssl rand -hex 16)
+kit/bin/with-database tmp/main &
+until curl -sf 127.0.0.1:8080/healthz; do sleep 1; done
+```
+
+The next commands set up a course and grade one student. They count on the ids that a new database gives out,
+so they only work once. To start afresh, remove the folder that `with-database` names when it starts.
 
 ```sh
 api() { curl -s -X "$2" "127.0.0.1:8080$3" -H "Authorization: Bearer $1" ${4:+--json "$4"}; echo; }
@@ -40,7 +47,22 @@ api "$tess" PUT /courses/1/assignments/1/release
 api "$sam" GET '/courses/1/grades/3?target=85'  # The grade is 80.00, and 88.34 points are needed.
 ```
 
+Sam's 18 of 20 was a day late, so it earns 16. The examples below go on from here, in order. When you've
+finished, `kill $!` stops the server.
+
+## Running it for a school
+
+Run tmp/main with `DATABASE_URL` set to your Postgres database, and `ADMIN_TOKEN` set to a secret of 16 bytes
+or more, which is the admin's token. The server creates its own tables, and listens on `HOST` and `PORT`
+(127.0.0.1:8080 unless you set them). Several copies can share a database if they're the same build.
+
+**Stop every older copy of the server before you upgrade, or a final grade could change.** A copy that's
+already running goes on serving after a newer one has started, and may not follow the newer one's rules or
+take its locks.
+
 ## Routes
+
+Send a token as `Authorization: Bearer …`, and a body as JSON. A field that's marked with ? may be left out.
 
 | Route | Who | Body |
 |-|-|-|
@@ -70,21 +92,37 @@ These are under `/courses/:course`, and are 404 to anyone who has no part in tha
 | `GET`, `PUT`, `DELETE /closing` | teacher | `incomplete`?, `unmarked`? |
 | `GET /final-grades` | teacher | |
 
+### People
+
 - An assistant reaches only their own sections' students, and a student only themselves.
-- A category that's sent with its `id` keeps whichever of `drops_one`, `more_to_come` and
-  `late_penalty_per_day` are left out, so it takes `false` or 0 to turn one off. Null is 400. In a new
-  category, they're off unless they're given.
+- **A course keeps its teacher,** who is whoever created it. If they leave, the admin issues their token with
+  `POST /accounts/:id/token`, and uses it to close the course. Their old token then stops working. The
+  admin's own token gets 404 in someone else's course.
 - Enrolling the head of the course's own department gets 409, with the code `heads_department`. A head
   who really takes a course needs the admin, who can clear the post (`"head_id":null`) while the teacher
   enrolls them, and then restore it.
 - A head who's already enrolled in a course is only a student there, so they can't compare its sections
   until the teacher withdraws them. They can still be moved to another section.
+
+### Categories and assignments
+
+- A category that's sent with its `id` keeps whichever of `drops_one`, `more_to_come` and
+  `late_penalty_per_day` are left out, so it takes `false` or 0 to turn one off. Null is 400. In a new
+  category, they're off unless they're given.
+- **Changing an assignment's points possible doesn't scale its scores.** If it goes from 10 points to 20, a 9
+  stays a 9, and falls from 90% to 45%. A late penalty doubles too, since it's a share of the points possible.
+
+### Grades
+
 - Grades and distributions use released scores. With `?scores=all` they use unreleased ones too,
   which is for the teacher, and for assistants on `/grades`.
 - On `/grades` and `/grades/:account`, `?target=85` replaces the course's target. Or `?target_letter=B`
   makes that letter's `from` the target. Write B+ as `B%2B`. An unknown letter, or both at once, is 400.
 - A grade comes with its `letter`, which is the first whose `from` it reaches, or null with no grade. It
   also has the student's `standing`: `running` in an open course, and else `final` or `incomplete`.
+
+### Pages, waits and retries
+
 - A list that has `items` takes `?limit=` (up to 100) and `?after=`, which is the last page's `next`.
   Lists of students, scores and grades also take `?section_id=`.
 - Each server works on four distributions or registrar's lists at a time, and three for any one person.
@@ -150,7 +188,8 @@ api "$sam" GET '/courses/1/grades/3?target=85'  # 87.50 points are now needed, s
 
 ## Ending a term
 
-These steps are the teacher's. The commands go on from the example at the top.
+These steps are the teacher's. If the teacher has left, the admin first issues their token, as "People"
+describes. The commands go on from the examples above.
 
 **1. Check the letters.** They're A 90, B 80, C 70, D 60 and F 0 unless you give others: 1 to 20 distinct
 letters of 1 to 8 characters, whose `from` falls strictly and ends at 0. Check `rounds_grades` too.
@@ -290,35 +329,45 @@ head in one of its courses.
 
 ## What's only tested
 
-- Closing and reopening, and each student's `standing`, in src/closing.tests. That a final grade can't
-  change, even by a write at the same time as the closing, is in src/closed.tests and
-  test/stalled_write.py.
-- That a student keeps their extra time through a reopening. src/reopening.tests compares drawn histories
+Everything below is checked by tests, which try many cases but not all. Most run the whole server beside a
+real database. `stet test --scripts` runs them, along with the scripts in test/.
+
+**Who may see and change what**
+
+- A person reaches only what their part in a course allows. The tests try each route as a stranger, in each
+  role and after leaving, and they try people who have two parts. They also check which scores a caller's
+  SQL can reach.
+- A head keeps their access while the teacher enrolls, withdraws, appoints and dismisses people.
+- No status, header or body tells a student or a head of an unreleased score, or tells a classmate or another
+  section's assistant of any score. That's tried for every GET route, for the four writes whose answers
+  depend on scores, and for any write that's added later.
+
+**Getting from the database to an answer**
+
+- Each route loads the right scores and settings, and writes its answer correctly as JSON or CSV. A whole term
+  of reports, lists and distributions is compared with an independent model's, with and without rounding.
+- A distribution counts the right students, each in the right section. The median of an even number of grades
+  is halfway between the middle two.
+- A category keeps the settings that a request leaves out.
+
+**The end of a term**
+
+- Closing and reopening follow the steps above, and give each student the right `standing`.
+- A final grade can't change, even by a write at the same time as the closing.
+- A student keeps their extra time through a reopening. Random histories of closing and reopening are compared
   with a model.
-- That a category keeps the settings that are left out, in src/categories.tests.
-- Who may see and change what. src/access.tests tries each route as a stranger, in each role and after
-  leaving, and checks which scores a caller's SQL can reach. It leaves the admin's routes, `PUT /closing`
-  and the registrar's list to their own scenes. src/two_parts.tests has the people who have two parts.
-- That a head keeps their access as a teacher enrolls, withdraws, appoints and dismisses people, in
-  src/oversight.tests.
-- That no status, header or body tells a student or a head of an unreleased score, or tells a classmate
-  or another section's assistant of any. src/secrecy.tests finds the GET routes and any new write
-  itself. Of today's writes, it sends the four whose answers depend on scores.
-- Loading the right rows for the arithmetic, and writing its answers as JSON or CSV. test/term.py
-  compares the built program's reports, lists and distributions with an independent model's.
-- Turning `rounds_grades` on and off, and that each route then follows it, in src/rounding.tests,
-  test/term.py and, for the largest course, test/largest_rounded.py.
-- Which students are in a distribution, and in which section, and that the median of an even number
-  of grades is halfway between the middle two.
-- Writes at the same time, retries and restarts.
-- The largest course, in test/largest.py, whose distribution is compared with its 5,000 students' own
-  grades. Its 1.5 million scores take 2 to 5 s to compare across sections or to list for the registrar.
-  Closing it takes about a second, and the other routes that it times take up to about 0.3 s.
-- Closing that course with all 1.5 million to record as missing, in slow/all_missing.py, which is run
-  by hand. That can take over a minute.
-- That a course answers promptly while Postgres's statistics know nothing of it, in test/new_course_*.py
-  and test/stale_statistics.py. slow/largest_new_course.py, which is run by hand, has the largest.
-- That work in one course neither waits for a write in another nor makes it fail, in test/courses_apart.py
-  and test/closing_among_others.py.
-- That every GET route answers 20 requests at once in a large course, in test/crowd.py, and on a
-  machine that's several times slower, in test/slow_machine.py, which needs Valgrind.
+
+**Speed, and many people at once**
+
+- Writes at the same time leave a course in order, a retry is done once, and what's saved outlasts a restart.
+- The largest course, with 5,000 students and 1.5 million scores, gets its answers. Comparing its sections or
+  listing it for the registrar takes 2 to 5 s, and closing it takes about a second. The other routes that are
+  timed take up to about 0.3 s.
+- A course answers promptly even while Postgres's statistics know nothing of it.
+- Work in one course neither waits for a write in another nor makes it fail.
+- Every GET route of a large course answers 20 requests at once. Each also answers on a machine that's several
+  times slower, though that test is skipped without Valgrind.
+
+Two more tests are in slow/, and are run by hand. One closes the largest course with all 1.5 million scores to
+record as missing, which can take over a minute. The other times a course of that size that Postgres's
+statistics know nothing of.
