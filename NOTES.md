@@ -28,53 +28,51 @@
 
 ## Other rules
 
-- Each course has a `target_grade` (60 unless the teacher sets it), and a request may name another.
-- Letters are compared exactly, so `a` isn't `A`. An empty `?target_letter=` is left out, as an empty
-  `?target=` is.
-- Each category has a percentage of the points possible that's taken off for each day late. The
-  assistant gives the number of days, so there are no due dates.
-- The final exam is never dropped, even in a category that drops a score.
-- There's no extra credit: a score above the points possible is refused.
-- A grade is rounded down, to a hundredth of a percent, so 89.999 doesn't reach 90. In a course with
-  `rounds_grades` it goes to the nearest whole percent instead, so 89.5 is 90 and 89.499 is 89. Letters and
-  distributions use that grade. Scores, penalties, drops and subtotals are the same either way.
-- In such a course it's the rounded grade that has to reach a target, as rules 6 and 7 need, and
-  `best_grade` is rounded too. Targets and letters' `from` aren't, so it takes 90.5 to reach 90.01.
-- The running grade leaves out work that has no score, and any category in which nothing counts yet.
-  The other categories keep their proportions. With nothing that counts, the grade is null.
-- A category's only score isn't dropped. Nor is any score, if every allowed drop would hurt, which
-  can happen when the final is the worst. A tie drops the assignment that was created first.
-- Penalties come before the drop, and missing work may be dropped.
+### Grades
+
+- A course's `target_grade` is 60 unless the teacher sets it.
+- Letters are compared exactly, so `a` isn't `A`. An empty `?target=` or `?target_letter=` counts as left out.
+- The assistant gives the number of days that work is late, so there are no due dates.
+- Penalties come before the drop, and missing work may be dropped. Of two drops that tie, the earlier is the
+  assignment that was created first.
+- A distribution has ten bands of 10%, and 100 is in the last. Its mean and median leave out the students who
+  have no grade. A withdrawn student is in none of its figures.
+
+### Assignments and scores
+
 - Scores are released an assignment at a time, and can be withheld again. A score that's entered or
   changed after its release is seen at once. Being late, missing or excused is hidden like a score.
 - Students see every assignment's title and points possible, released or not.
-- A course has one teacher, who is whoever created it, and any teacher may enroll any account but
-  that of the department's head.
-- Students, assistants and heads need only a member's account. A student can't teach or assist in
-  the same course.
+- A student who moves to another section keeps their scores. One who's withdrawn gets them back if
+  they're enrolled again.
+- Points possible can't be lowered beneath a score, even a withdrawn student's.
+- A deleted assignment is gone for everyone. Withdrawn students' scores go with it, with no warning.
+- `PUT /categories` removes the categories that it leaves out. A category that has assignments, an
+  assignment that has an enrolled student's score and a section that has students can't be removed.
+
+### People
+
+- Students, assistants and heads need only a member's account, and a teacher may enroll people from any
+  department.
 - A head who assists gets an assistant's rights in their own sections, but still can't compare
   unreleased scores. A part in one course gives nothing in another.
 - A head sees no student's name or score. They see a section of any size, so the figures for a section
   of one are that student's grade.
-- The admin has no part in other people's courses, but is trusted to issue anyone's token, and so could
-  act as them. A new token ends their last.
-- Account 1 is refused a new token, since its only one is `ADMIN_TOKEN`, which changes with that setting.
-- A student who moves to another section keeps their scores. One who's withdrawn gets them back if
-  they're enrolled again.
-- A deleted assignment is gone for everyone. Withdrawn students' scores go with it, with no warning.
-- `PUT /categories` removes the categories that it leaves out. A category that has assignments, an
-  assignment that has an enrolled student's score and a section that has students can't be removed.
-- Points possible can't be lowered beneath a score, even a withdrawn student's. Changing them doesn't
-  scale the scores.
-- A distribution has ten bands of 10%, and 100 is in the last. Its mean and median are rounded down,
-  and leave out the students who have no grade. A withdrawn student is in none of its figures.
+- The admin is trusted to issue anyone's token, and so could act as them. A new token ends their last.
+- Account 1 is refused a new token. To change its token, change `ADMIN_TOKEN`.
+
+### Closing
+
 - A student who's listed twice as incomplete counts once, and one who has every score may be listed.
 - `PUT /closing` gives 400 for an id that isn't enrolled, before `course_closed`, before `not_ready`.
-  `"incomplete":null` is 400 too, and doesn't count as leaving it out.
+  `"incomplete":null` is 400 too, and doesn't count as leaving it out, though `"unmarked":null` does.
 - In a closed course, a body that can't be read is still 400, and a score is still 404 if its student or
-  assignment isn't one that the caller can reach. A write from before the closing that's repeated with
-  its `Idempotency-Key` gets its first reply.
-- The registrar's own system reads the list, so names, sections and letters are written as they are, even
-  if they look like formulas.
+  assignment isn't one that the caller can reach.
+- A write that's repeated with its `Idempotency-Key` gets its first reply, even if the course has been closed
+  or reopened since. So a repeated closing doesn't close it again.
+
+### Limits
+
 - A course may have 50 categories, 300 assignments, 500 sections and 5,000 students. Numbers have two
   decimal places, points go up to 100,000, days late to 10,000, and names to 200 characters.
+- A body of over 256 KiB gets 413 from a route that reads one, but only if the caller may use that route.

@@ -1,5 +1,5 @@
 // A gradebook's HTTP API, on Postgres. Any number of copies can share the database.
-// NOTES.md lists the rules that must always hold, and README.md says what checks each of them.
+// NOTES.md lists the rules that must always hold, and README.md says which are proved.
 
 import cores
 import keys
@@ -27,7 +27,7 @@ import ./students
 import ./write_queue
 
 // Whichever route computes a figure, it only uses unreleased scores once its caller has been
-// allowed them. access.stet proves who those two functions allow.
+// allowed them. access/score_rows.stet proves who those two functions allow.
 claim before report.sheet(_, _, view) inside http.run_route {
   view is :released
     or any access.Participant.check_view(_, allowed) returned _ { allowed is :all }
@@ -66,8 +66,8 @@ fn main() {
   // Check the settings first, since a migration can't be undone.
   http_config.validate(host)
 
-  // Each write locks its course (access.stet), so what its handler has checked is still true when
-  // it commits. At serializable, a large course's writes would conflict with every other course's.
+  // Each write locks its course (access/locks.stet), so what its handler has checked is still true
+  // when it commits. At serializable, a large course's writes would conflict with every other's.
   var opened = db.open_from_settings(db.all_read_committed())
   opened.migrate<database.Migrations>()
 
